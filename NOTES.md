@@ -1,0 +1,23 @@
+# Notes
+
+## Open questions about the spec
+- **Which coordinates?** The spec names none. The map and the handheld use one flat grid in meters,
+  such as a UTM zone. The server converts nothing, and can't tell if the two use different grids.
+- **May several features settle a circle between them?** On any one day, they don't. A circle that
+  lies across two adjoining permits is uncertain, though all of it is allowed. So is one that's
+  barred only by a patch, a strip and unpermitted ground taken together. The spec says "only when",
+  and asks for one deciding feature. Over time they do join: a permit and its renewal cover a period.
+- **Is a stump prohibited if its period runs past the permit's end?** It's uncertain, since the tree
+  may have been cut in time. Prohibited means that no spot in the circle was allowed on any day.
+- **Do protected patches and streams have dates?** The spec dates only permits, so the others hold
+  on every day and against every permit.
+
+## Rules that must always hold
+1. A stump is called permitted only if every spot in my error circle was allowed on every day of
+   the cutting period.
+2. Nobody is accused on a doubt: a stump is called prohibited only if no spot in the circle was
+   allowed on any day of the period.
+3. A protected patch or a stream's strip overrides any permit.
+4. Enlarging my error radius never makes an uncertain verdict certain.
+5. Reversing an outline's points changes nothing in the answer.
+6. A request or a map that can't be read exactly is refused, and never gets a guessed verdict.
