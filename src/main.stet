@@ -1,0 +1,54 @@
+// stump-verdict --listen HOST:PORT
+//
+// A UDP server that tells a forest auditor whether a stump lies in a permitted cutting area. It
+// keeps nothing between requests, so a handheld whose datagram was lost just sends it again.
+
+import cli
+import io
+import net
+import serving
+import tasks
+import ./protocol
+
+data Options is cli.Cli {
+  listen: net.Address,  // where handhelds send their requests
+}
+
+data Datagram { sender: net.Peer, bytes: List<u8> }
+
+fn next_datagram(socket: net.Socket) -> tasks.Next<Datagram> {
+  var bytes = List<u8>()
+  match Udp.receive(socket, edit bytes, protocol.max_request_size) {
+    :ok(_, sender) => :ok(Datagram { sender, bytes })
+    :refused | :timed_out => :not_yet
+    :closed | :canceled | :malformed => :done
+  }
+}
+
+fn handle_datagram(socket: net.Socket, datagram: Datagram) {
+  reply = protocol.reply_to(datagram.bytes) else return
+
+  // A reply that can't be sent is like one that's lost on the way: the handheld asks again.
+  _ = Udp.reply(socket, datagram.sender, reply)
+}
+
+// Returns true if it was canceled, and false if the socket failed.
+fn serve(socket: net.Socket) -> Bool {
+  tasks.workers<Datagram>(
+    limits: tasks.request_limits,
+    () => next_datagram(socket),
+    datagram => handle_datagram(socket, datagram),
+  )
+  tasks.is_canceled()
+}
+
+// The exit code is 2 for a bad option, and 1 for any other failure.
+fn main() -> u8 {
+  options = cli.read<Options>("stump-verdict")
+  _serving = serving.begin()
+  socket = net.listen_udp(options.listen.host, options.listen.port)
+  port = LocalPort.of_socket(socket) else panic("an open UDP socket has a port")
+  Console.line("listening on {options.listen.line_with_port(port)}")
+  was_told_to_stop = tasks.cancel_when(() => serve(socket), () => { _ = Signal.wait_for_term() })
+  if was_told_to_stop { 0 } else { io.report(1, "stump-verdict: the socket failed") }
+}

@@ -1,0 +1,39 @@
+// Returns a reply's words up to the free text that ends a refusal.
+fn refusal_of(request: [u8]) -> Text {
+  reply = reply_to(request) else return "no reply"
+  reply.cut_text(" message=").0
+}
+
+test "a request is read exactly" {
+  words = "512345.67 -0.5 8 1970-01-02 1970-02-01".bytes.words().list()
+  expect parse_stump(words) == Stump {
+    center: Point { x: 51_234_567, y: -50 },
+    radius: 800,
+    period: Period { first: 1, last: 31 },
+  }
+}
+
+test refusal_of {
+  "check"                                   => "error ? reason=bad_fields"
+  "check é 0 0 0 2026-01-01 2026-01-01"     => "error ? reason=bad_tag"
+  "check {"t".repeat(65)}"                  => "error ? reason=bad_tag"
+  "check a 0 0 0 2026-01-01"                => "error a reason=bad_fields"
+  "check a 0 0 0 2026-01-01 2026-01-01 x"   => "error a reason=bad_fields"
+  "check a 0.001 0 0 2026-01-01 2026-01-01" => "error a reason=bad_position"
+  "check a 0 NaN 0 2026-01-01 2026-01-01"   => "error a reason=bad_position"
+  "check a 0 10000000.01 0 2026-01-01 2026-01-01" => "error a reason=bad_position"
+  "check a -10000000.01 0 0 2026-01-01 2026-01-01" => "error a reason=bad_position"
+  "check a 0 0 -0.01 2026-01-01 2026-01-01" => "error a reason=bad_radius"
+  "check a 0 0 10000000.01 2026-01-01 2026-01-01" => "error a reason=bad_radius"
+  "check a 0 0 0 2026-02-29 2026-03-01"     => "error a reason=bad_date"
+  "check a 0 0 0 2026-01-01 soon"           => "error a reason=bad_date"
+  "check a 0 0 0 2026-01-02 2026-01-01"     => "error a reason=backward_period"
+  ""                                        => "no reply"
+  "checks a 0 0 0 2026-01-01 2026-01-01"    => "no reply"
+}
+
+test "any request gets one line, which would get no reply itself" (rest: List<u8>) {
+  reply = reply_to(concat(["check ", rest])) else panic("a request gets a reply")
+  expect reply.find('\n') == reply.size - 1
+  expect reply_to(reply) is none
+}
