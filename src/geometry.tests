@@ -1,0 +1,76 @@
+import math { pi }
+
+fn points(pairs: [(Coordinate, Coordinate)]) -> List<Point> {
+  pairs.map(((x, y)) => Point { x, y })
+}
+
+// A square with a notch cut down into its top.
+fn depth_in_notched(x: Coordinate, y: Coordinate) -> Int {
+  corners = points([(0, 0), (100, 0), (100, 100), (50, 50), (0, 100)])
+  Outline { corners }.depth(Point { x, y })
+}
+
+test depth_in_notched {
+  50, 10   => 10
+  5, 40    => 5    // The closing edge is the nearest.
+  10, 50   => 10   // It's level with the notch's corner.
+  -10, 100 => -10  // It's level with two corners.
+  -10, 0   => -10  // It's in line with an edge.
+  50, 80   => -22  // 21.2, in the notch
+  103, -4  => -5
+  100, 30  => 0
+  50, 50   => 0
+}
+
+fn depth_in_bend(x: Coordinate, y: Coordinate) -> Int {
+  Strip { course: points([(0, 0), (100, 0), (100, 100)]), buffer: 20 }.depth(Point { x, y })
+}
+
+test depth_in_bend {
+  50, 0   => 20
+  50, -20 => 0
+  50, 50  => -30  // A course isn't closed.
+  -30, 40 => -30  // Its ends are round.
+  103, -4 => 15
+}
+
+test "a point that's a hair from an edge is still on its own side" {
+  far = max_coordinate
+  outline = Outline { corners: points([(-far, -far), (far, far - 1), (-far, far)]) }
+  expect outline.depth(Point { x: 1 - far, y: 1 - far }) == 1
+  expect outline.depth(Point { x: far - 1, y: far - 2 }) == -1
+  expect outline.depth(Point { x: far, y: -far }) == -1_414_213_563
+}
+
+// The plain versions use floats and angles, so they share no method with the code.
+type Small = Int where -20 <= it <= 20
+type Corners = List<(Small, Small)> where 3 <= it.size <= 8
+
+fn plain_distance(p: Point, a: Point, b: Point) -> F64 {
+  (x, y, dx, dy) = (F64(p.x - a.x), F64(p.y - a.y), F64(b.x - a.x), F64(b.y - a.y))
+  share = if a == b { 0.0 } else { ((x * dx + y * dy) / (dx * dx + dy * dy)).clamp(0.0, 1.0) }
+  (x - share * dx).hypot(y - share * dy)
+}
+
+fn plain_angle(p: Point, a: Point, b: Point) -> F64 {
+  turn = F64(b.y - p.y).atan2(F64(b.x - p.x)) - F64(a.y - p.y).atan2(F64(a.x - p.x))
+  if turn > pi { turn - 2.0 * pi } else if turn < -pi { turn + 2.0 * pi } else { turn }
+}
+
+test "depths agree with plain versions" (pairs: Corners, x: Small, y: Small) {
+  corners = pairs.map(((east, north)) => Point { x: east, y: north })
+  p = Point { x, y }
+  var distances = List<F64>(), angle = 0.0
+  for i, a in corners {
+    b = corners[(i + 1) % corners.size]
+    distances.push((plain_distance(p, a, b) - 1e-9).ceil())
+    angle += plain_angle(p, a, b)
+  }
+
+  to_outline = distances.min() else panic("there are edges")
+  expected = if angle.abs() > pi { to_outline } else { -to_outline }
+  expect F64(Outline { corners }.depth(p)) == expected
+
+  to_course = distances[..distances.size - 1].min() else panic("there are edges")
+  expect F64(Strip { course: corners, buffer: 7 }.depth(p)) == 7.0 - to_course
+}
