@@ -1,8 +1,9 @@
 // Turns a datagram into its reply. Each is one line of text, and README.md describes them.
 
 import time { Date }
+import ./forest { Period }
 import ./geometry { Coordinate, Length, Point }
-import ./verdict { Period, Stump }
+import ./verdict { Stump }
 
 pub const max_request_size = 512
 const max_tag_size = 64

@@ -1,10 +1,95 @@
-// Decides whether a stump was cut where and when that was allowed.
+// Decides whether a stump was cut where and when that was allowed. It first measures each feature
+// from the stump's reported position, and then holds the error radius against those depths.
 
-import time { DayNumber }
+import ./forest { Forest, Period }
 import ./geometry { Length, Point }
-
-// Both of its end days belong to a period.
-pub data Period { first: DayNumber, last: DayNumber } where first <= last
 
 // The tree stood within `radius` of `center`, and was cut on some day of `period`.
 pub data Stump { center: Point, radius: Length, period: Period }
+
+pub type Verdict = permitted | prohibited | uncertain
+
+pub table Reason | verdict: Verdict {
+  clear          | :permitted
+  no_permit      | :prohibited
+  wrong_dates    | :prohibited
+  near_edge      | :uncertain
+  partial_dates  | :uncertain
+}
+
+pub type Kind = permit
+
+// A feature, measured from the stump. Its depth is negative if the stump is outside it.
+pub data Reading { kind: Kind, name: Str, depth: Int }
+
+data PermitReading { reading: Reading, period: Period }
+
+// Only a map with no permits can leave an answer without a deciding feature.
+pub data Answer { reason: Reason, feature: Reading? }
+
+// A circle that just touches an edge is neither held nor missed.
+fn Reading.holds(self, radius: Length) -> Bool { @depth > radius }
+
+fn Reading.misses(self, radius: Length) -> Bool { @depth < -radius }
+
+// Of the permits in force on some day of `period`, the one that the stump is deepest in or nearest.
+fn best_permit(permits: [PermitReading], period: Period) -> PermitReading? {
+  var best: PermitReading? = none
+  for permit in permits {
+    if not permit.period.overlaps(period) { continue }
+    if best is some(rival) and rival.reading.depth >= permit.reading.depth { continue }
+    best = permit
+  }
+
+  best
+}
+
+// The best permit on the period's worst day, or none if some day has no permit in force at all.
+fn weakest_cover(permits: [PermitReading], period: Period) -> Reading? {
+  var cover = try best_permit(permits, Period { first: period.first, last: period.first })
+  var weakest = cover.reading
+
+  // No day can be worse than `cover` while that's in force, so skip to the day after it ends.
+  while cover.period.last < period.last {
+    day = cover.period.last + 1
+    cover = try best_permit(permits, Period { first: day, last: day })
+    if cover.reading.depth < weakest.depth { weakest = cover.reading }
+  }
+
+  weakest
+}
+
+// Explains a circle that no permit reached during the period. `best` is the nearest that was in
+// force.
+fn without_permit(permits: [PermitReading], best: Reading?, radius: Length) -> Answer {
+  nearest = permits.max_by(permit => permit.reading.depth)?.reading
+  if nearest is some(reading) and not reading.misses(radius) {
+    return Answer { reason: :wrong_dates, feature: reading }
+  }
+
+  Answer { reason: :no_permit, feature: best else nearest }
+}
+
+fn decide(permits: [PermitReading], radius: Length, period: Period) -> Answer {
+  best = best_permit(permits, period)?.reading
+  if not (best is some(reading) and not reading.misses(radius)) {
+    return without_permit(permits, best, radius)
+  }
+
+  match weakest_cover(permits, period) {
+    some(cover) if cover.holds(radius) => Answer { reason: :clear, feature: cover }
+    some(cover) if not cover.misses(radius) => Answer { reason: :near_edge, feature: cover }
+    else => Answer { reason: :partial_dates, feature: best }
+  }
+}
+
+fn measure_permits(forest: Forest, center: Point) -> List<PermitReading> {
+  forest.permits.map(permit => PermitReading {
+    reading: Reading { kind: :permit, name: permit.name, depth: permit.outline.depth(center) },
+    period: permit.period,
+  })
+}
+
+pub fn judge(forest: Forest, stump: Stump) -> Answer {
+  decide(measure_permits(forest, stump.center), stump.radius, stump.period)
+}

@@ -1,0 +1,70 @@
+import time { DayNumber }
+import ./forest { Permit }
+import ./geometry { Coordinate, Outline }
+
+fn box(west: Coordinate, south: Coordinate, east: Coordinate, north: Coordinate) -> Outline {
+  pairs = [(west, south), (east, south), (east, north), (west, north)]
+  Outline { corners: pairs.map(((x, y)) => Point { x, y }) }
+}
+
+fn permit(name: Str, first: DayNumber, last: DayNumber, take outline: Outline) -> Permit {
+  Permit { name, period: Period { first, last }, outline }
+}
+
+// "renewal" follows "first" at once, on less ground. "late" follows it after a day's gap.
+fn sample_forest() -> Forest {
+  Forest {
+    permits: [
+      permit("first", 10, 19, box(0, 0, 1000, 1000)),
+      permit("renewal", 20, 29, box(0, 0, 600, 1000)),
+      permit("late", 31, 39, box(0, 0, 1000, 1000)),
+      permit("neighbor", 0, 99, box(1000, 0, 2000, 1000)),
+    ],
+  }
+}
+
+fn described(answer: Answer) -> Text {
+  feature = answer.feature.map(reading => " {reading.name} {reading.depth}") else ""
+  "{answer.reason.verdict.name} {answer.reason.name}{feature}"
+}
+
+fn at(x: Coordinate, y: Coordinate, radius: Length, first: DayNumber, last: DayNumber) -> Text {
+  stump = Stump { center: Point { x, y }, radius, period: Period { first, last } }
+  described(judge(sample_forest(), stump))
+}
+
+test "the whole circle has to be inside, without touching the edge" {
+  expect at(100, 500, 99, 10, 19) == "permitted clear first 100"
+  expect at(100, 500, 100, 10, 19) == "uncertain near_edge first 100"
+  expect at(0, 500, 0, 10, 19) == "uncertain near_edge first 0"
+  expect at(-100, 500, 100, 10, 19) == "uncertain near_edge first -100"
+  expect at(-100, 500, 99, 10, 19) == "prohibited no_permit first -100"
+}
+
+test "a circle across two adjoining permits is uncertain" {
+  expect at(990, 500, 50, 10, 19) == "uncertain near_edge first 10"
+}
+
+test "every day of the period needs a permit" {
+  expect at(100, 500, 5, 9, 19) == "uncertain partial_dates first 100"
+  expect at(100, 500, 5, 39, 40) == "uncertain partial_dates late 100"
+  expect at(100, 500, 5, 29, 31) == "uncertain partial_dates renewal 100"
+  expect at(100, 500, 5, 30, 30) == "prohibited wrong_dates first 100"
+  expect at(100, 500, 5, -719_528, 2_932_896) == "uncertain partial_dates first 100"
+  expect at(100, 500, 5, 2_932_896, 2_932_896) == "prohibited wrong_dates first 100"
+}
+
+test "a renewal carries a permit on, where it covers the ground" {
+  expect at(550, 500, 49, 10, 29) == "permitted clear renewal 50"
+  expect at(550, 500, 50, 10, 29) == "uncertain near_edge renewal 50"
+  expect at(700, 500, 50, 10, 29) == "uncertain partial_dates first 300"
+}
+
+test "outside every permit, the nearest that was in force is named, if any was" {
+  expect at(-100, 500, 5, 50, 50) == "prohibited no_permit neighbor -1100"
+  expect at(-100, 500, 5, 100, 100) == "prohibited no_permit first -100"
+}
+
+test "an empty map permits nothing" (stump: Stump) {
+  expect described(judge(Forest { permits: [] }, stump)) == "prohibited no_permit"
+}
