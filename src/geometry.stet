@@ -7,6 +7,9 @@ pub const max_coordinate = 1_000_000_000
 pub type Coordinate = Int where -max_coordinate <= it <= max_coordinate
 pub type Length = Int where 0 <= it <= max_coordinate
 
+// People give lengths in meters, and the `units` of these are centimeters.
+pub type Meters = Decimal(2)
+
 pub data Point { x: Coordinate, y: Coordinate }
 
 // The last corner is joined to the first.

@@ -1,4 +1,4 @@
-// stump-verdict --listen HOST:PORT
+// stump-verdict --listen HOST:PORT --map FILE
 //
 // A UDP server that tells a forest auditor whether a stump lies in a permitted cutting area. It
 // keeps nothing between requests, so a handheld whose datagram was lost just sends it again.
@@ -8,10 +8,13 @@ import io
 import net
 import serving
 import tasks
+import ./forest { Forest }
+import ./map_file
 import ./protocol
 
 data Options is cli.Cli {
   listen: net.Address,  // where handhelds send their requests
+  map: cli.File,        // the JSON file that describes the forest
 }
 
 data Datagram { sender: net.Peer, bytes: List<u8> }
@@ -25,30 +28,35 @@ fn next_datagram(socket: net.Socket) -> tasks.Next<Datagram> {
   }
 }
 
-fn handle_datagram(socket: net.Socket, datagram: Datagram) {
-  reply = protocol.reply_to(datagram.bytes) else return
+fn handle_datagram(socket: net.Socket, forest: Forest, datagram: Datagram) {
+  reply = protocol.reply_to(forest, datagram.bytes) else return
 
   // A reply that can't be sent is like one that's lost on the way: the handheld asks again.
   _ = Udp.reply(socket, datagram.sender, reply)
 }
 
 // Returns true if it was canceled, and false if the socket failed.
-fn serve(socket: net.Socket) -> Bool {
+fn serve(socket: net.Socket, forest: Forest) -> Bool {
   tasks.workers<Datagram>(
     limits: tasks.request_limits,
     () => next_datagram(socket),
-    datagram => handle_datagram(socket, datagram),
+    datagram => handle_datagram(socket, forest, datagram),
   )
   tasks.is_canceled()
 }
 
-// The exit code is 2 for a bad option, and 1 for any other failure.
+// The exit code is 2 for a bad option or map, and 1 for any other failure.
 fn main() -> u8 {
   options = cli.read<Options>("stump-verdict")
+  forest = map_file.parse(io.read(options.map.path())) catch e {
+    return io.report(2, "stump-verdict: can't use the map: {e}")
+  }
+
   _serving = serving.begin()
   socket = net.listen_udp(options.listen.host, options.listen.port)
   port = LocalPort.of_socket(socket) else panic("an open UDP socket has a port")
   Console.line("listening on {options.listen.line_with_port(port)}")
-  was_told_to_stop = tasks.cancel_when(() => serve(socket), () => { _ = Signal.wait_for_term() })
+  was_told_to_stop =
+    tasks.cancel_when(() => serve(socket, forest), () => { _ = Signal.wait_for_term() })
   if was_told_to_stop { 0 } else { io.report(1, "stump-verdict: the socket failed") }
 }

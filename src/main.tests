@@ -1,11 +1,18 @@
 // These tests run the real main on a simulated network and clock.
 import tasks
-import server/scenarios { checkpoint, send_sigterm, udp_connect_to, write_bytes }
+import server/scenarios { checkpoint, run_command, send_sigterm, udp_connect_to, write_bytes }
 
 with scenarios
 
+const sample_map: [u8] = embed "../sample/forest.json"
+
 fn with_server(scenario: fn()) {
-  scenarios.run(main, settings: ["--listen", "127.0.0.1:8090"], scenario)
+  scenarios.run(
+    main,
+    settings: ["--listen", "127.0.0.1:8090", "--map", "forest.json"],
+    files: [("forest.json", sample_map)],
+    scenario,
+  )
 }
 
 // Sends a datagram from the named handheld, and returns the one that comes back, if any.
@@ -14,9 +21,11 @@ fn ask(handheld: Str, request: Str) -> Text {
   write_bytes(handheld, request, 1s).bytes().utf8_lossy()
 }
 
-fn request(tag: Str) -> Text { "check {tag} 50 50 5 2026-06-01 2026-06-30\n" }
+fn request(tag: Str) -> Text { "check {tag} 512050 5412300 8.5 2026-06-01 2026-06-30\n" }
 
-fn answer(tag: Str) -> Text { "prohibited {tag} reason=no_permit\n" }
+fn answer(tag: Str) -> Text {
+  "permitted {tag} reason=clear feature=permit side=inside distance=50.00 name=CP-104\n"
+}
 
 test "a request that's sent again gets the same answer" {
   with_server(() => {
@@ -37,6 +46,13 @@ test "handhelds that ask at once each get their own answer" {
   with_server(() => {
     replies = simulate(only: [], () => tasks.map_index(3, i => ask("h{i}", request("s{i}"))))
     expect replies == [answer("s0"), answer("s1"), answer("s2")]
+  })
+}
+
+test "it doesn't start without a map that it can read" {
+  scenarios.run(main, autostart: false, files: [("cut.json", sample_map[..100])], () => {
+    outcome = run_command("--listen 127.0.0.1:8090 --map {each("cut.json", "missing.json")}")
+    expect outcome.exit_code == 2 and outcome.stdout == ""
   })
 }
 

@@ -1,14 +1,12 @@
 // Turns a datagram into its reply. Each is one line of text, and README.md describes them.
 
 import time { Date }
-import ./forest { Period }
-import ./geometry { Coordinate, Length, Point }
-import ./verdict { Stump }
+import ./forest { Forest, Period }
+import ./geometry { Coordinate, Length, Meters, Point }
+import ./verdict { Answer, Reading, Stump }
 
 pub const max_request_size = 512
 const max_tag_size = 64
-
-type Meters = Decimal(2)
 
 table Refusal     | message: Str {
   bad_tag         | "the tag must be 1 to 64 printable ASCII characters"
@@ -44,13 +42,25 @@ fn refusal_line(tag: Str, refusal: Refusal) -> Text {
   "error {tag} reason={refusal.name} message={refusal.message}\n"
 }
 
+// The name comes last, since it may have spaces.
+fn feature_fields(reading: Reading) -> Text {
+  side = if reading.depth > 0 { "inside" } else if reading.depth < 0 { "outside" } else { "edge" }
+  distance = Meters.units(reading.depth.abs())
+  " feature={reading.kind.name} side={side} distance={distance} name={reading.name}"
+}
+
+fn answer_line(tag: Str, answer: Answer) -> Text {
+  feature = answer.feature.map(feature_fields) else ""
+  "{answer.reason.verdict.name} {tag} reason={answer.reason.name}{feature}\n"
+}
+
 // Only a datagram that begins with the word `check` gets a reply. No reply begins that way, so two
 // servers can't be set answering each other forever.
-pub fn reply_to(datagram: [u8]) -> Text? {
+pub fn reply_to(forest: Forest, datagram: [u8]) -> Text? {
   words = datagram.words().list()
   if (try words.first()) != "check" { return none }
   tag_word = words.get(1) else return refusal_line("?", :bad_fields)
   tag = parse_tag(tag_word) else return refusal_line("?", :bad_tag)
-  _ = parse_stump(words[2..]) catch refusal { return refusal_line(tag, refusal) }
-  "prohibited {tag} reason=no_permit\n"
+  stump = parse_stump(words[2..]) catch refusal { return refusal_line(tag, refusal) }
+  answer_line(tag, verdict.judge(forest, stump))
 }

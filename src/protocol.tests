@@ -1,6 +1,8 @@
+const empty_forest = Forest { permits: [] }
+
 // Returns a reply's words up to the free text that ends a refusal.
 fn refusal_of(request: [u8]) -> Text {
-  reply = reply_to(request) else return "no reply"
+  reply = reply_to(empty_forest, request) else return "no reply"
   reply.cut_text(" message=").0
 }
 
@@ -32,8 +34,17 @@ test refusal_of {
   "checks a 0 0 0 2026-01-01 2026-01-01"    => "no reply"
 }
 
+test "an answer gives the feature's side and distance, if there's a feature" {
+  expect feature_fields(Reading { kind: :permit, name: "a b", depth: -5 })
+    == " feature=permit side=outside distance=0.05 name=a b"
+  expect feature_fields(Reading { kind: :permit, name: "a", depth: 0 })
+    == " feature=permit side=edge distance=0.00 name=a"
+  expect reply_to(empty_forest, "check a 0 0 0 2026-01-01 2026-01-01")
+    == "prohibited a reason=no_permit\n"
+}
+
 test "any request gets one line, which would get no reply itself" (rest: List<u8>) {
-  reply = reply_to(concat(["check ", rest])) else panic("a request gets a reply")
+  reply = reply_to(empty_forest, concat(["check ", rest])) else panic("a request gets a reply")
   expect reply.find('\n') == reply.size - 1
-  expect reply_to(reply) is none
+  expect reply_to(empty_forest, reply) is none
 }

@@ -1,0 +1,32 @@
+const sample = """
+  \{"permits": [\{"name": "Björk 7", "first_day": "1970-01-02", "last_day": "1970-01-03",
+                "outline": [[0, 0], [10.25, 0], [0, -10000000]]}]}
+  """
+
+// Returns why the sample is refused after one edit.
+fn complaint(before: Str, after: Str) -> Text {
+  _ = parse(sample.replace(before, after)) catch e { return "{e}" }
+  "accepted"
+}
+
+test "a map is read exactly" {
+  corners = [Point { x: 0, y: 0 }, Point { x: 1025, y: 0 }, Point { x: 0, y: -1_000_000_000 }]
+  expect parse(sample).permits == [
+    Permit { name: "Björk 7", period: Period { first: 1, last: 2 }, outline: Outline { corners } },
+  ]
+}
+
+test "a bad permit is refused, with its place in the file" {
+  expect complaint("1970-01-03", "1970-01-01").contains("last day before its first")
+  expect complaint("1970-01-03", "1970-02-30").contains("permits[0].last_day")
+  expect complaint("Björk 7", each(" ", `a\nb`, "n".repeat(201)[..])).contains("permits[0].name")
+}
+
+test "a bad outline is refused, with its place in the file" {
+  expect complaint("10.25", each("10.255", "10000000.01", "1, 2")).contains("permits[0].outline[1]")
+  expect complaint("[0, 0], ", "").contains("permits[0].outline")
+}
+
+test "an unknown field is refused" {
+  expect complaint(`"name"`, `"revoked": true, "name"`).contains("column 15 isn't allowed")
+}
