@@ -1,7 +1,7 @@
 // What the map says about a forest.
 
 import time { DayNumber }
-import ./geometry { Outline }
+import ./geometry { Outline, Strip }
 
 // Both of its end days belong to a period.
 pub data Period { first: DayNumber, last: DayNumber } where first <= last
@@ -14,4 +14,12 @@ pub fn Period.overlaps(self, other: Period) -> Bool {
 
 pub data Permit { name: Text, period: Period, outline: Outline }
 
-pub data Forest { permits: List<Permit> }
+// Cutting is barred in a patch, and in a stream's strip, on every day and whatever the permits say.
+pub data Patch { name: Text, outline: Outline }
+pub data Stream { name: Text, strip: Strip }
+
+pub data Forest {
+  permits: List<Permit> = [],
+  patches: List<Patch> = [],
+  streams: List<Stream> = [],
+}

@@ -27,6 +27,15 @@ fn answer(tag: Str) -> Text {
   "permitted {tag} reason=clear feature=permit side=inside distance=50.00 name=CP-104\n"
 }
 
+test "a patch and a stream override the sample's permit" {
+  with_server(() => {
+    expect ask("handheld", "check a 512290 5412280 12 2026-06-01 2026-07-31")
+      == "prohibited a reason=protected feature=patch side=inside distance=30.00 name=Goshawk nest\n"
+    expect ask("handheld", "check b 512100 5412136.5 12 2026-06-01 2026-07-31")
+      == "uncertain b reason=near_edge feature=stream side=outside distance=6.50 name=Alder Creek\n"
+  })
+}
+
 test "a request that's sent again gets the same answer" {
   with_server(() => {
     for _ in 0..2 { expect ask("handheld", request("s1")) == answer("s1") }

@@ -2,8 +2,8 @@
 
 import json { Json }
 import time { Date }
-import ./forest { Forest, Period, Permit }
-import ./geometry { Meters, Outline, Point }
+import ./forest { Forest, Patch, Period, Permit, Stream }
+import ./geometry { Meters, Outline, Point, Strip }
 
 // A name ends a reply's one line, and has to fit in a datagram with it.
 type Name = Text where is_name(it), "must be 1 to 200 bytes of printable text on one line"
@@ -11,11 +11,21 @@ type Name = Text where is_name(it), "must be 1 to 200 bytes of printable text on
 type Axis = Meters where -10_000_000 <= it <= 10_000_000
 type Position = [Axis; 2]
 type Corners = List<Position> where it.size >= 3
+type Course = List<Position> where it.size >= 2
+type Buffer = Meters where 0 <= it <= 10_000_000
 
 data PermitEntry { name: Name, first_day: Date, last_day: Date, outline: Corners }
   where first_day <= last_day, "has its last day before its first"
 
-data MapFile is Json { permits: List<PermitEntry> }
+data PatchEntry { name: Name, outline: Corners }
+data StreamEntry { name: Name, buffer: Buffer, course: Course }
+
+// No list has a default, since a map that left out its streams would permit cutting beside them.
+data MapFile is Json {
+  permits: List<PermitEntry>,
+  patches: List<PatchEntry>,
+  streams: List<StreamEntry>,
+}
 
 fn is_name(text: Str) -> Bool {
   not text.is_blank() and text.size <= 200 and not text.chars.any(c => c.is_unsafe_to_print())
@@ -30,7 +40,21 @@ fn PermitEntry.permit(self) -> Permit {
   Permit { name: @name, period, outline: Outline { corners: points(@outline) } }
 }
 
-fn MapFile.forest(self) -> Forest { Forest { permits: @permits.map(entry => entry.permit()) } }
+fn PatchEntry.patch(self) -> Patch {
+  Patch { name: @name, outline: Outline { corners: points(@outline) } }
+}
+
+fn StreamEntry.stream(self) -> Stream {
+  Stream { name: @name, strip: Strip { course: points(@course), buffer: @buffer.units } }
+}
+
+fn MapFile.forest(self) -> Forest {
+  Forest {
+    permits: @permits.map(entry => entry.permit()),
+    patches: @patches.map(entry => entry.patch()),
+    streams: @streams.map(entry => entry.stream()),
+  }
+}
 
 // An unknown field is refused, since skipping one such as "revoked" could change a verdict.
 pub fn parse(source: [u8]) -> Forest { json.decode_strict<MapFile>(source).forest() }

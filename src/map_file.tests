@@ -1,6 +1,8 @@
 const sample = """
   \{"permits": [\{"name": "Björk 7", "first_day": "1970-01-02", "last_day": "1970-01-03",
-                "outline": [[0, 0], [10.25, 0], [0, -10000000]]}]}
+                "outline": [[0, 0], [10.25, 0], [0, -10000000]]}],
+   "patches": [\{"name": "nest", "outline": [[1, 1], [2, 1], [1, 2]]}],
+   "streams": [\{"name": "creek", "buffer": 7.5, "course": [[3, 4], [5, 6]]}]}
   """
 
 // Returns why the sample is refused after one edit.
@@ -14,6 +16,25 @@ test "a map is read exactly" {
   expect parse(sample).permits == [
     Permit { name: "Björk 7", period: Period { first: 1, last: 2 }, outline: Outline { corners } },
   ]
+}
+
+test "patches and streams are read exactly" {
+  corners = [Point { x: 100, y: 100 }, Point { x: 200, y: 100 }, Point { x: 100, y: 200 }]
+  expect parse(sample).patches == [Patch { name: "nest", outline: Outline { corners } }]
+
+  course = [Point { x: 300, y: 400 }, Point { x: 500, y: 600 }]
+  expect parse(sample).streams == [Stream { name: "creek", strip: Strip { course, buffer: 750 } }]
+}
+
+test "a bad stream is refused, with its place in the file" {
+  expect complaint("7.5", "-0.01").contains("streams[0].buffer")
+  expect complaint("[3, 4], ", "").contains("streams[0].course")
+}
+
+test "a map has to say so if it has no patches or no streams" {
+  expect parse(`{"permits": [], "patches": [], "streams": []}`) == Forest {}
+  expect parse(`{"permits": [], "patches": []}`) fails json.Error { path: "streams", .. }
+  expect parse(`{"permits": [], "streams": []}`) fails json.Error { path: "patches", .. }
 }
 
 test "a bad permit is refused, with its place in the file" {

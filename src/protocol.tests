@@ -1,4 +1,4 @@
-const empty_forest = Forest { permits: [] }
+const empty_forest = Forest {}
 
 // Returns a reply's words up to the free text that ends a refusal.
 fn refusal_of(request: [u8]) -> Text {

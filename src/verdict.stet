@@ -11,13 +11,14 @@ pub type Verdict = permitted | prohibited | uncertain
 
 pub table Reason | verdict: Verdict {
   clear          | :permitted
+  protected      | :prohibited
   no_permit      | :prohibited
   wrong_dates    | :prohibited
   near_edge      | :uncertain
   partial_dates  | :uncertain
 }
 
-pub type Kind = permit
+pub type Kind = permit | patch | stream
 
 // A feature, measured from the stump. Its depth is negative if the stump is outside it.
 pub data Reading { kind: Kind, name: Str, depth: Int }
@@ -70,7 +71,7 @@ fn without_permit(permits: [PermitReading], best: Reading?, radius: Length) -> A
   Answer { reason: :no_permit, feature: best else nearest }
 }
 
-fn decide(permits: [PermitReading], radius: Length, period: Period) -> Answer {
+fn decide_by_permits(permits: [PermitReading], radius: Length, period: Period) -> Answer {
   best = best_permit(permits, period)?.reading
   if not (best is some(reading) and not reading.misses(radius)) {
     return without_permit(permits, best, radius)
@@ -83,6 +84,32 @@ fn decide(permits: [PermitReading], radius: Length, period: Period) -> Answer {
   }
 }
 
+// `protection` is the patch or the strip that the stump is deepest in or nearest.
+fn decide(
+  permits: [PermitReading],
+  protection: Reading?,
+  radius: Length,
+  period: Period,
+) -> Answer {
+  if protection is some(area) and area.holds(radius) {
+    return Answer { reason: :protected, feature: area }
+  }
+
+  by_permits = decide_by_permits(permits, radius, period)
+  if by_permits.reason.verdict is :prohibited { return by_permits }
+  area = protection else return by_permits
+  if not area.misses(radius) { return Answer { reason: :near_edge, feature: area } }
+
+  // A permitted stump is decided by the edge that a larger circle would reach first.
+  if by_permits.reason is :clear
+      and by_permits.feature is some(cover)
+      and -area.depth <= cover.depth {
+    return Answer { reason: :clear, feature: area }
+  }
+
+  by_permits
+}
+
 fn measure_permits(forest: Forest, center: Point) -> List<PermitReading> {
   forest.permits.map(permit => PermitReading {
     reading: Reading { kind: :permit, name: permit.name, depth: permit.outline.depth(center) },
@@ -90,6 +117,24 @@ fn measure_permits(forest: Forest, center: Point) -> List<PermitReading> {
   })
 }
 
+fn measure_protected(forest: Forest, center: Point) -> List<Reading> {
+  patches = forest.patches.map(patch => Reading {
+    kind: :patch,
+    name: patch.name,
+    depth: patch.outline.depth(center),
+  })
+
+  streams = forest.streams.map(stream => Reading {
+    kind: :stream,
+    name: stream.name,
+    depth: stream.strip.depth(center),
+  })
+
+  patches + streams
+}
+
 pub fn judge(forest: Forest, stump: Stump) -> Answer {
-  decide(measure_permits(forest, stump.center), stump.radius, stump.period)
+  protected = measure_protected(forest, stump.center)
+  protection = protected.max_by(area => area.depth)
+  decide(measure_permits(forest, stump.center), protection, stump.radius, stump.period)
 }

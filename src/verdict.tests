@@ -1,6 +1,6 @@
 import time { DayNumber }
-import ./forest { Permit }
-import ./geometry { Coordinate, Outline }
+import ./forest { Patch, Permit, Stream }
+import ./geometry { Coordinate, Outline, Strip }
 
 fn box(west: Coordinate, south: Coordinate, east: Coordinate, north: Coordinate) -> Outline {
   pairs = [(west, south), (east, south), (east, north), (west, north)]
@@ -13,6 +13,7 @@ fn permit(name: Str, first: DayNumber, last: DayNumber, take outline: Outline) -
 
 // "renewal" follows "first" at once, on less ground. "late" follows it after a day's gap.
 fn sample_forest() -> Forest {
+  creek = [Point { x: 1800, y: -500 }, Point { x: 1800, y: 1500 }]
   Forest {
     permits: [
       permit("first", 10, 19, box(0, 0, 1000, 1000)),
@@ -20,6 +21,8 @@ fn sample_forest() -> Forest {
       permit("late", 31, 39, box(0, 0, 1000, 1000)),
       permit("neighbor", 0, 99, box(1000, 0, 2000, 1000)),
     ],
+    patches: [Patch { name: "nest", outline: box(1200, 200, 1400, 400) }],
+    streams: [Stream { name: "creek", strip: Strip { course: creek, buffer: 50 } }],
   }
 }
 
@@ -65,6 +68,27 @@ test "outside every permit, the nearest that was in force is named, if any was" 
   expect at(-100, 500, 5, 100, 100) == "prohibited no_permit first -100"
 }
 
+test "a patch overrides the permit around it" {
+  expect at(1300, 300, 99, 10, 19) == "prohibited protected nest 100"
+  expect at(1300, 300, 100, 10, 19) == "uncertain near_edge nest 100"
+  expect at(1300, 500, 100, 10, 19) == "uncertain near_edge nest -100"
+  expect at(1300, 500, 99, 10, 19) == "permitted clear nest -100"
+  expect at(1050, 300, 5, 10, 19) == "permitted clear neighbor 50"
+}
+
+test "a stream's strip overrides the permit around it" {
+  expect at(1810, 700, 39, 10, 19) == "prohibited protected creek 40"
+  expect at(1810, 700, 40, 10, 19) == "uncertain near_edge creek 40"
+  expect at(1700, 700, 50, 10, 19) == "uncertain near_edge creek -50"
+  expect at(1700, 700, 49, 10, 19) == "permitted clear creek -50"
+}
+
+test "a protected area's edge casts no doubt where there's no permit anyway" {
+  expect at(1850, 1200, 20, 10, 19) == "prohibited no_permit neighbor -200"
+  expect at(1400, 300, 20, 100, 100) == "prohibited wrong_dates neighbor 300"
+  expect at(1800, 1200, 20, 10, 19) == "prohibited protected creek 50"
+}
+
 test "an empty map permits nothing" (stump: Stump) {
-  expect described(judge(Forest { permits: [] }, stump)) == "prohibited no_permit"
+  expect described(judge(Forest {}, stump)) == "prohibited no_permit"
 }

@@ -12,7 +12,7 @@ permit = {
     "outline": [[0, 0], [100, 0], [100, 100], [0, 100]],
 }
 with open("forest.json", "w") as file:
-    json.dump({"permits": [permit]}, file)
+    json.dump({"permits": [permit], "patches": [], "streams": []}, file)
 
 server = subprocess.Popen(
     [os.environ["PROGRAM"], "--listen", "127.0.0.1:0", "--map", "forest.json"],
