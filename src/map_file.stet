@@ -10,9 +10,12 @@ type Name = Text where is_name(it), "must be 1 to 200 bytes of printable text on
 
 type Axis = Meters where -10_000_000 <= it <= 10_000_000
 type Position = [Axis; 2]
-type Corners = List<Position> where it.size >= 3
 type Course = List<Position> where it.size >= 2
 type Buffer = Meters where 0 <= it <= 10_000_000
+
+// Corners that are listed out of order would enclose the wrong ground.
+type Corners = List<Position>
+  where is_outline(it), "must have at least 3 points, and not cross itself"
 
 data PermitEntry { name: Name, first_day: Date, last_day: Date, outline: Corners }
   where first_day <= last_day, "has its last day before its first"
@@ -33,6 +36,10 @@ fn is_name(text: Str) -> Bool {
 
 fn points(positions: [Position]) -> List<Point> {
   positions.map(position => Point { x: position[0].units, y: position[1].units })
+}
+
+fn is_outline(positions: [Position]) -> Bool {
+  positions.size >= 3 and not Outline { corners: points(positions) }.crosses_itself()
 }
 
 fn PermitEntry.permit(self) -> Permit {
