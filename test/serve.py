@@ -1,19 +1,95 @@
 #!/usr/bin/env python3
-"""Runs the built server on a real socket."""
+"""Runs the built server on a real socket, with a map of a million points and many handhelds."""
 import json
+import math
 import os
 import socket
 import subprocess
+import time
 
-permit = {
-    "name": "square",
-    "first_day": "2026-01-01",
-    "last_day": "2026-12-31",
-    "outline": [[0, 0], [100, 0], [100, 100], [0, 100]],
-}
+EAST, NORTH = 500_000, 5_400_000
+
+
+def ring(east, north, radius, count):
+    """Returns the corners of a nearly round outline. The first is due east of its center."""
+    angles = (2 * math.pi * i / count for i in range(count))
+    return [
+        [round(east + radius * math.cos(a), 2), round(north + radius * math.sin(a), 2)]
+        for a in angles
+    ]
+
+
+def large_map():
+    """Returns 5,000 cutting areas a kilometer apart. A stream runs between each two rows."""
+    centers = [(EAST + 1000 * x, NORTH + 1000 * y) for y in range(50) for x in range(100)]
+    term = {"first_day": "2026-01-01", "last_day": "2026-12-31"}
+    return {
+        "permits": [
+            {"name": f"P{i}", **term, "outline": ring(*center, 400, 160)}
+            for i, center in enumerate(centers)
+        ],
+        "patches": [
+            {"name": f"N{i}", "outline": ring(*center, 50, 20)} for i, center in enumerate(centers)
+        ],
+        "streams": [
+            {
+                "name": f"S{y}",
+                "buffer": 30,
+                "course": [[EAST + 50 * x, NORTH + 1000 * y + 500] for x in range(2000)],
+            }
+            for y in range(50)
+        ],
+    }
+
+
+# Each request's fields after its tag, the verdict, and the reply's fields after its reason's name.
+CASES = [
+    (
+        "500100 5400000 10 2026-06-01 2026-06-30",
+        "permitted",
+        "clear feature=patch side=outside distance=50.00 name=N0",
+    ),
+    (
+        "599045 5449000 10 2026-06-01 2026-06-30",
+        "uncertain",
+        "near_edge feature=patch side=inside distance=4.94 name=N4999",
+    ),
+    (
+        "512345 5407510 10 2026-06-01 2026-06-30",
+        "prohibited",
+        "protected feature=stream side=inside distance=20.00 name=S7",
+    ),
+    (
+        "10000000 5400000 10 2026-06-01 2026-06-30",
+        "prohibited",
+        "no_permit feature=permit side=outside distance=9400600.00 name=P99",
+    ),
+    (
+        "500100 5400000 10000000 0000-01-01 9999-12-31",
+        "uncertain",
+        "near_edge feature=patch side=outside distance=50.00 name=N0",
+    ),
+]
+
+
+def ask_all_at_once(port):
+    waiting = []
+    for i, (request, verdict, reason) in enumerate(CASES * 8):
+        handheld = socket.socket(socket.AF_INET, socket.SOCK_DGRAM)
+        handheld.settimeout(30)
+        handheld.sendto(f"check s{i} {request}".encode(), ("127.0.0.1", port))
+        waiting.append((handheld, f"{verdict} s{i} reason={reason}\n"))
+    for handheld, expected in waiting:
+        with handheld:
+            reply = handheld.recv(1024).decode()
+        assert reply == expected, (reply, expected)
+    return len(waiting)
+
+
 with open("forest.json", "w") as file:
-    json.dump({"permits": [permit], "patches": [], "streams": []}, file)
+    json.dump(large_map(), file)
 
+started = time.monotonic()
 server = subprocess.Popen(
     [os.environ["PROGRAM"], "--listen", "127.0.0.1:0", "--map", "forest.json"],
     stdout=subprocess.PIPE,
@@ -21,12 +97,10 @@ server = subprocess.Popen(
 )
 try:
     port = int(server.stdout.readline().rsplit(":", 1)[1])
-    with socket.socket(socket.AF_INET, socket.SOCK_DGRAM) as handheld:
-        handheld.settimeout(30)
-        handheld.sendto(b"check s1 50 50 5 2026-06-01 2026-06-30", ("127.0.0.1", port))
-        assert handheld.recv(1024) == (
-            b"permitted s1 reason=clear feature=permit side=inside distance=50.00 name=square\n"
-        )
+    ready = time.monotonic()
+    count = ask_all_at_once(port)
+    each_ms = (time.monotonic() - ready) / count * 1000
+    print(f"started in {ready - started:.1f} s, and took {each_ms:.1f} ms for each answer")
     server.terminate()
     assert server.wait(10) == 0
 finally:
