@@ -1,6 +1,8 @@
 // Flat geometry in whole centimeters. The arithmetic is exact, so no answer depends on the order or
 // the direction of a line's points.
 
+part proofs/distances
+
 // 10,000 km, which is as far as a UTM northing goes. It also keeps a squared distance in an Int.
 pub const max_coordinate = 1_000_000_000
 
@@ -18,7 +20,42 @@ pub data Outline { corners: List<Point> } where corners.size >= 3
 // All the ground within `buffer` of the line through the points of `course`.
 pub data Strip { course: List<Point>, buffer: Length } where course.size >= 2
 
+// A fraction of the way along an edge.
+spec data Share { part: Int, whole: Int }
+
+spec fn square(n: Int) -> Int { n * n }
+
+// The square of the distance from p to the point at `share` of the edge, times share.whole squared.
+spec fn scaled_gap(p: Point, a: Point, b: Point, share: Share) -> Int {
+  square(share.whole * (p.x - a.x) - share.part * (b.x - a.x))
+    + square(share.whole * (p.y - a.y) - share.part * (b.y - a.y))
+}
+
+// The point at `share` of the way from a to b is within `distance` of p.
+spec fn is_near_at(p: Point, a: Point, b: Point, share: Share, distance: Int) -> Bool {
+  0 <= share.part <= share.whole
+    and share.whole > 0
+    and distance >= 0
+    and scaled_gap(p, a, b, share) <= square(share.whole * distance)
+}
+
+spec fn is_near_edge(p: Point, a: Point, b: Point, distance: Int) -> Bool {
+  any share: Share { is_near_at(p, a, b, share, distance) }
+}
+
+spec fn is_near_path(p: Point, path: [Point], distance: Int) -> Bool {
+  any i in 1..path.size { is_near_edge(p, path[i - 1], path[i], distance) }
+}
+
+// Some point on an edge, whether or not it's a whole centimeter, is within `distance` of p.
+pub spec fn Outline.is_near(self, p: Point, distance: Int) -> Bool {
+  is_near_edge(p, @corners[@corners.size - 1], @corners[0], distance)
+    or is_near_path(p, @corners, distance)
+}
+
 fn squared_length(a: Point, b: Point) -> Int {
+  claim result >= 0
+
   (b.x - a.x) * (b.x - a.x) + (b.y - a.y) * (b.y - a.y)
 }
 
@@ -34,15 +71,25 @@ fn leftward(p: Point, a: Point, b: Point) -> Int {
 
 // The square of the distance from p to the edge between a and b, rounded up.
 fn squared_distance_to_edge(p: Point, a: Point, b: Point) -> Int {
+  claim never panics
+  claim result >= 0
+
   if along(p, a, b) <= 0 { return squared_length(p, a) }
   if along(p, b, a) <= 0 { return squared_length(p, b) }
   offset = i128(leftward(p, a, b))
   span = squared_length(a, b)
+  proof pythagoras(p, a, b)
+  proof square_is_nonnegative(along(p, a, b))
+  proof square_is_nonnegative(offset)
+  proof quotient_rounds_up(square(offset), span, squared_length(p, a))
   Int((offset * offset + span - 1) / span)
 }
 
 fn squared_distance_to_path(p: Point, path: [Point]) -> Int {
   require path.size >= 2
+  claim result >= 0
+  claim every i in 1..path.size { result <= squared_distance_to_edge(p, path[i - 1], path[i]) }
+  claim any i in 1..path.size { result == squared_distance_to_edge(p, path[i - 1], path[i]) }
 
   var least = squared_distance_to_edge(p, path[0], path[1])
   for i in 2..path.size {
@@ -52,11 +99,13 @@ fn squared_distance_to_path(p: Point, path: [Point]) -> Int {
   least
 }
 
-fn root_rounded_up(square: Int) -> Int {
-  require square >= 0
+fn root_rounded_up(n: Int) -> Int {
+  require n >= 0
+  claim 0 <= result <= 3_037_000_500
+  claim n <= square(result) and (result == 0 or n > square(result - 1))
 
-  root = square.isqrt()
-  if root * root == square { root } else { root + 1 }
+  root = n.isqrt()
+  if root * root == n { root } else { root + 1 }
 }
 
 // 1 if the edge from a to b passes to the east of p going north, -1 if going south, and
@@ -85,11 +134,15 @@ fn Outline.distance(self, p: Point) -> Int {
 // A depth is the distance from p to a shape's edge: positive inside it, and negative outside. A
 // circle around p is wholly inside if depth > radius, and wholly outside if depth < -radius.
 pub fn Outline.depth(self, p: Point) -> Int {
+  claim never panics
+
   if @winding(p) != 0 { @distance(p) } else { -@distance(p) }
 }
 
 // Where a strip overlaps itself, as inside a tight bend, its edge may be farther than this says.
 pub fn Strip.depth(self, p: Point) -> Int {
+  claim never panics
+
   @buffer - root_rounded_up(squared_distance_to_path(p, @course))
 }
 
