@@ -1,7 +1,7 @@
 // Flat geometry in whole centimeters. The arithmetic is exact, so no answer depends on the order or
 // the direction of a line's points.
 
-part proofs/distances
+part proofs/distances, proofs/circles
 
 // 10,000 km, which is as far as a UTM northing goes. It also keeps a squared distance in an Int.
 pub const max_coordinate = 1_000_000_000
@@ -51,6 +51,27 @@ spec fn is_near_path(p: Point, path: [Point], distance: Int) -> Bool {
 pub spec fn Outline.is_near(self, p: Point, distance: Int) -> Bool {
   is_near_edge(p, @corners[@corners.size - 1], @corners[0], distance)
     or is_near_path(p, @corners, distance)
+}
+
+// Adds up `crossing` for the edges that join the path's first `count` points.
+spec fn crossings(p: Point, path: [Point], count: Int) -> Int {
+  decreases count
+
+  if count < 2 or count > path.size { return 0 }
+  crossings(p, path, count - 1) + crossing(p, path[count - 2], path[count - 1])
+}
+
+spec fn Outline.turns(self, p: Point) -> Int {
+  crossing(p, @corners[@corners.size - 1], @corners[0]) + crossings(p, @corners, @corners.size)
+}
+
+// The ground that a shape covers, with its edge.
+pub spec fn Outline.has(self, p: Point) -> Bool { @turns(p) != 0 or @is_near(p, 0) }
+
+pub spec fn Strip.has(self, p: Point) -> Bool { is_near_path(p, @course, @buffer) }
+
+pub spec fn is_within(spot: Point, center: Point, radius: Int) -> Bool {
+  radius >= 0 and square(spot.x - center.x) + square(spot.y - center.y) <= square(radius)
 }
 
 fn squared_length(a: Point, b: Point) -> Int {
@@ -119,6 +140,8 @@ fn crossing(p: Point, a: Point, b: Point) -> Int {
 
 // How many times the outline goes around p, counterclockwise.
 fn Outline.winding(self, p: Point) -> Int {
+  claim result == @turns(p)
+
   var total = crossing(p, @corners[@corners.size - 1], @corners[0])
   for i in 1..@corners.size { total += crossing(p, @corners[i - 1], @corners[i]) }
 
