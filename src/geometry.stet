@@ -1,7 +1,7 @@
 // Flat geometry in whole centimeters. The arithmetic is exact, so no answer depends on the order or
 // the direction of a line's points.
 
-part proofs/distances, proofs/circles
+part proofs/distances, proofs/circles, proofs/reversal
 
 // 10,000 km, which is as far as a UTM northing goes. It also keeps a squared distance in an Int.
 pub const max_coordinate = 1_000_000_000

@@ -1,0 +1,68 @@
+// Why the direction of a shape's points makes no difference to a depth.
+part of geometry
+
+proof fn reversed_path_is_as_near(p: Point, path: [Point], distance: Int) {
+  claim if is_near_path(p, path, distance) { is_near_path(p, path.reversed(), distance) }
+
+  back = path.reversed()
+  prove every i in 1..path.size {
+    if is_near_edge(p, path[i - 1], path[i], distance) { is_near_path(p, back, distance) }
+  } by {
+    near_both_ways(p, path[i - 1], path[i], distance)
+    prove is_near_edge(p, back[path.size - i - 1], back[path.size - i], distance)
+  }
+}
+
+proof fn reversed_crossings(p: Point, path: [Point], count: Int) {
+  require 1 <= count <= path.size
+  claim crossings(p, path.reversed(), count)
+    == crossings(p, path, path.size - count + 1) - crossings(p, path, path.size)
+  decreases count
+
+  if count > 1 {
+    reversed_crossings(p, path, count - 1)
+    reversed_edge(p, path[path.size - count], path[path.size - count + 1])
+  }
+}
+
+proof fn reversed_outline_is_no_farther(one: Outline, other: Outline, p: Point) {
+  require other.corners == one.corners.reversed()
+  claim other.distance(p) <= one.distance(p)
+
+  distance = one.distance(p)
+  outline_depth_is_exact(one, p, distance)
+  reversed_path_is_as_near(p, one.corners, distance)
+  near_both_ways(p, one.corners[one.corners.size - 1], one.corners[0], distance)
+  outline_depth_is_exact(other, p, distance)
+}
+
+pub proof fn reversal_keeps_outline_depth(one: Outline, other: Outline, p: Point) {
+  require other.corners == one.corners.reversed()
+  claim other.depth(p) == one.depth(p)
+
+  reversed_twice(one.corners)
+  reversed_outline_is_no_farther(one, other, p)
+  reversed_outline_is_no_farther(other, one, p)
+  reversed_crossings(p, one.corners, one.corners.size)
+  reversed_edge(p, one.corners[one.corners.size - 1], one.corners[0])
+  prove other.turns(p) == -one.turns(p)
+}
+
+proof fn reversed_strip_is_no_farther(one: Strip, other: Strip, p: Point) {
+  require other.course == one.course.reversed(), other.buffer == one.buffer
+  claim other.depth(p) >= one.depth(p)
+
+  distance = one.buffer - one.depth(p)
+  strip_depth_is_exact(one, p, distance)
+  reversed_path_is_as_near(p, one.course, distance)
+  strip_depth_is_exact(other, p, distance)
+}
+
+pub proof fn reversal_keeps_strip_depth(one: Strip, other: Strip, p: Point) {
+  require other.course == one.course.reversed(), other.buffer == one.buffer
+  claim other.depth(p) == one.depth(p)
+
+  reversed_twice(one.course)
+  reversed_strip_is_no_farther(one, other, p)
+  reversed_strip_is_no_farther(other, one, p)
+}
