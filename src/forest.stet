@@ -6,7 +6,7 @@ import ./geometry { Outline, Strip }
 // Both of its end days belong to a period.
 pub data Period { first: DayNumber, last: DayNumber } where first <= last
 
-pub fn Period.has(self, day: Int) -> Bool { @first <= day <= @last }
+pub spec fn Period.has(self, day: Int) -> Bool { @first <= day <= @last }
 
 pub fn Period.overlaps(self, other: Period) -> Bool {
   @first <= other.last and other.first <= @last

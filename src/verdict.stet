@@ -1,6 +1,8 @@
 // Decides whether a stump was cut where and when that was allowed. It first measures each feature
 // from the stump's reported position, and then holds the error radius against those depths.
 
+part proofs/rules
+
 import ./forest { Forest, Period }
 import ./geometry { Length, Point }
 
@@ -33,8 +35,29 @@ fn Reading.holds(self, radius: Length) -> Bool { @depth > radius }
 
 fn Reading.misses(self, radius: Length) -> Bool { @depth < -radius }
 
+spec fn is_held_on(permits: [PermitReading], radius: Int, day: Int) -> Bool {
+  any permit in permits { permit.period.has(day) and permit.reading.depth > radius }
+}
+
+spec fn is_held_throughout(permits: [PermitReading], radius: Int, period: Period) -> Bool {
+  every day in period.first..=period.last { is_held_on(permits, radius, day) }
+}
+
+spec fn is_missed_throughout(permits: [PermitReading], radius: Int, period: Period) -> Bool {
+  every permit in permits {
+    if permit.period.overlaps(period) { permit.reading.depth < -radius }
+  }
+}
+
 // Of the permits in force on some day of `period`, the one that the stump is deepest in or nearest.
 fn best_permit(permits: [PermitReading], period: Period) -> PermitReading? {
+  claim if result is some(best) { permits.has(best) and best.period.overlaps(period) }
+  claim every permit in permits {
+    if permit.period.overlaps(period) {
+      result is some(best) and best.reading.depth >= permit.reading.depth
+    }
+  }
+
   var best: PermitReading? = none
   for permit in permits {
     if not permit.period.overlaps(period) { continue }
@@ -47,11 +70,22 @@ fn best_permit(permits: [PermitReading], period: Period) -> PermitReading? {
 
 // The best permit on the period's worst day, or none if some day has no permit in force at all.
 fn weakest_cover(permits: [PermitReading], period: Period) -> Reading? {
+  claim every radius: Length {
+    is_held_throughout(permits, radius, period) == (result is some(cover) and cover.depth > radius)
+  }
+
   var cover = try best_permit(permits, Period { first: period.first, last: period.first })
   var weakest = cover.reading
 
   // No day can be worse than `cover` while that's in force, so skip to the day after it ends.
   while cover.period.last < period.last {
+    invariant cover.period.last >= period.first
+    invariant every day in period.first..=cover.period.last {
+      is_held_on(permits, weakest.depth - 1, day)
+    }
+
+    invariant any day in period.first..=period.last { not is_held_on(permits, weakest.depth, day) }
+
     day = cover.period.last + 1
     cover = try best_permit(permits, Period { first: day, last: day })
     if cover.reading.depth < weakest.depth { weakest = cover.reading }
@@ -72,6 +106,9 @@ fn without_permit(permits: [PermitReading], best: Reading?, radius: Length) -> A
 }
 
 fn decide_by_permits(permits: [PermitReading], radius: Length, period: Period) -> Answer {
+  claim (result.reason.verdict is :permitted) == is_held_throughout(permits, radius, period)
+  claim (result.reason.verdict is :prohibited) == is_missed_throughout(permits, radius, period)
+
   best = best_permit(permits, period)?.reading
   if not (best is some(reading) and not reading.misses(radius)) {
     return without_permit(permits, best, radius)
@@ -133,7 +170,33 @@ fn measure_protected(forest: Forest, center: Point) -> List<Reading> {
   patches + streams
 }
 
+// Each day has a permit that holds the circle, and the circle reaches no patch or strip.
+pub spec fn is_clear(forest: Forest, stump: Stump) -> Bool {
+  Stump { center, radius, period } = stump
+  (every day in period.first..=period.last {
+    any permit in forest.permits {
+      permit.period.has(day) and permit.outline.depth(center) > radius
+    }
+  })
+    and (every patch in forest.patches { patch.outline.depth(center) < -radius })
+    and (every stream in forest.streams { stream.strip.depth(center) < -radius })
+}
+
+// A patch or a strip holds the circle, or else it reaches no permit that was in force in the
+// period.
+pub spec fn is_barred(forest: Forest, stump: Stump) -> Bool {
+  Stump { center, radius, period } = stump
+  (any patch in forest.patches { patch.outline.depth(center) > radius })
+    or (any stream in forest.streams { stream.strip.depth(center) > radius })
+    or (every permit in forest.permits {
+      if permit.period.overlaps(period) { permit.outline.depth(center) < -radius }
+    })
+}
+
 pub fn judge(forest: Forest, stump: Stump) -> Answer {
+  claim (result.reason.verdict is :permitted) == is_clear(forest, stump)
+  claim (result.reason.verdict is :prohibited) == is_barred(forest, stump)
+
   protected = measure_protected(forest, stump.center)
   protection = protected.max_by(area => area.depth)
   decide(measure_permits(forest, stump.center), protection, stump.radius, stump.period)

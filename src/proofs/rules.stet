@@ -1,0 +1,105 @@
+// The rules in NOTES.md, as claims about `judge`.
+part of verdict
+
+// Whether the map let a tree be cut at this exact spot on this day. It takes no depth or radius.
+pub spec fn is_allowed(forest: Forest, spot: Point, day: Int) -> Bool {
+  (any permit in forest.permits { permit.period.has(day) and permit.outline.has(spot) })
+    and (every patch in forest.patches { not patch.outline.has(spot) })
+    and (every stream in forest.streams { not stream.strip.has(spot) })
+}
+
+// Rules 1 and 2, and the harm that rule 3 prevents: a certain verdict is true wherever in the
+// circle the tree stood, and whenever in the period it was cut.
+pub proof fn certain_verdicts_are_true(forest: Forest, stump: Stump, spot: Point, day: Int) {
+  require geometry.is_within(spot, stump.center, stump.radius), stump.period.has(day)
+  claim if judge(forest, stump).reason.verdict is :permitted { is_allowed(forest, spot, day) }
+  claim if judge(forest, stump).reason.verdict is :prohibited { not is_allowed(forest, spot, day) }
+
+  (center, radius) = (stump.center, stump.radius)
+  prove every permit in forest.permits {
+    settles(permit.outline.depth(center), radius, permit.outline.has(spot))
+  } by {
+    geometry.outline_depth_settles_circle(permit.outline, center, radius, spot)
+  }
+
+  prove every patch in forest.patches {
+    settles(patch.outline.depth(center), radius, patch.outline.has(spot))
+  } by {
+    geometry.outline_depth_settles_circle(patch.outline, center, radius, spot)
+  }
+
+  prove every stream in forest.streams {
+    settles(stream.strip.depth(center), radius, stream.strip.has(spot))
+  } by {
+    geometry.strip_depth_settles_circle(stream.strip, center, radius, spot)
+  }
+}
+
+spec fn settles(depth: Int, radius: Int, is_inside: Bool) -> Bool {
+  if is_inside { depth >= -radius } else { depth <= radius }
+}
+
+// Rule 4. Nor does a larger radius turn one certain verdict into the other.
+pub proof fn larger_radius_adds_only_doubt(forest: Forest, stump: Stump, radius: Length) {
+  require radius >= stump.radius
+  claim judge(forest, Stump { ..stump, radius }).reason.verdict is :uncertain
+    or judge(forest, Stump { ..stump, radius }).reason.verdict
+      == judge(forest, stump).reason.verdict
+}
+
+spec fn is_same_either_way(one: [Point], other: [Point]) -> Bool {
+  other == one or other == one.reversed()
+}
+
+// Rule 5, for any choice of the outlines and courses, and for every part of the answer.
+pub proof fn reversal_changes_nothing(one: Forest, other: Forest, stump: Stump) {
+  require other.permits.size == one.permits.size
+  require other.patches.size == one.patches.size
+  require other.streams.size == one.streams.size
+  require every i, permit in one.permits {
+    other.permits[i].name == permit.name
+      and other.permits[i].period == permit.period
+      and is_same_either_way(permit.outline.corners, other.permits[i].outline.corners)
+  }
+
+  require every i, patch in one.patches {
+    other.patches[i].name == patch.name
+      and is_same_either_way(patch.outline.corners, other.patches[i].outline.corners)
+  }
+
+  require every i, stream in one.streams {
+    other.streams[i].name == stream.name
+      and other.streams[i].strip.buffer == stream.strip.buffer
+      and is_same_either_way(stream.strip.course, other.streams[i].strip.course)
+  }
+
+  claim judge(other, stump) == judge(one, stump)
+
+  center = stump.center
+  prove every i, permit in one.permits {
+    other.permits[i].outline.depth(center) == permit.outline.depth(center)
+  } by {
+    if other.permits[i].outline != permit.outline {
+      geometry.reversal_keeps_outline_depth(permit.outline, other.permits[i].outline, center)
+    }
+  }
+
+  prove every i, patch in one.patches {
+    other.patches[i].outline.depth(center) == patch.outline.depth(center)
+  } by {
+    if other.patches[i].outline != patch.outline {
+      geometry.reversal_keeps_outline_depth(patch.outline, other.patches[i].outline, center)
+    }
+  }
+
+  prove every i, stream in one.streams {
+    other.streams[i].strip.depth(center) == stream.strip.depth(center)
+  } by {
+    if other.streams[i].strip != stream.strip {
+      geometry.reversal_keeps_strip_depth(stream.strip, other.streams[i].strip, center)
+    }
+  }
+
+  prove measure_permits(other, center) == measure_permits(one, center)
+  prove measure_protected(other, center) == measure_protected(one, center)
+}
