@@ -118,3 +118,12 @@ test "reversing the points changes nothing" (world: World, radius: Radius, days:
 
   expect judge(turned, stump(radius, days)) == judge(world.forest(), stump(radius, days))
 }
+
+test "a permitted stump's distance is the radius at which doubt begins" (world: World, days: Days) {
+  answer = judge(world.forest(), stump(0, days))
+  if answer.reason.verdict is :permitted and answer.feature is some(feature) {
+    distance = feature.depth.abs()
+    expect judge(world.forest(), stump(distance - 1, days)).reason.verdict == :permitted
+    expect judge(world.forest(), stump(distance, days)).reason.verdict == :uncertain
+  }
+}

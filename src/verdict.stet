@@ -70,6 +70,10 @@ fn best_permit(permits: [PermitReading], period: Period) -> PermitReading? {
 
 // The best permit on the period's worst day, or none if some day has no permit in force at all.
 fn weakest_cover(permits: [PermitReading], period: Period) -> Reading? {
+  claim if result is some(cover) {
+    any permit in permits { permit.reading == cover }
+  }
+
   claim every radius: Length {
     is_held_throughout(permits, radius, period) == (result is some(cover) and cover.depth > radius)
   }
@@ -193,9 +197,28 @@ pub spec fn is_barred(forest: Forest, stump: Stump) -> Bool {
     })
 }
 
+// The map has a feature of this kind and name, and this is the stump's depth in it.
+pub spec fn is_true_reading(forest: Forest, center: Point, reading: Reading) -> Bool {
+  match reading.kind {
+    :permit => any permit in forest.permits {
+      permit.name == reading.name and permit.outline.depth(center) == reading.depth
+    }
+    :patch => any patch in forest.patches {
+      patch.name == reading.name and patch.outline.depth(center) == reading.depth
+    }
+    :stream => any stream in forest.streams {
+      stream.name == reading.name and stream.strip.depth(center) == reading.depth
+    }
+  }
+}
+
 pub fn judge(forest: Forest, stump: Stump) -> Answer {
   claim (result.reason.verdict is :permitted) == is_clear(forest, stump)
   claim (result.reason.verdict is :prohibited) == is_barred(forest, stump)
+  claim match result.feature {
+    some(reading) => is_true_reading(forest, stump.center, reading)
+    none => forest.permits.is_empty()
+  }
 
   protected = measure_protected(forest, stump.center)
   protection = protected.max_by(area => area.depth)
