@@ -9,6 +9,13 @@ pub const max_coordinate = 1_000_000_000
 pub type Coordinate = Int where -max_coordinate <= it <= max_coordinate
 pub type Length = Int where 0 <= it <= max_coordinate
 
+// The square root of the largest Int, rounded up. No two points are this far apart.
+const max_distance = 3_037_000_500
+
+// The distance from a point to a shape's edge: positive inside the shape, and negative outside. A
+// circle around that point is wholly inside if depth > radius, and outside if depth < -radius.
+pub type Depth = Int where -max_distance <= it <= max_distance
+
 // People give lengths in meters, and the `units` of these are centimeters.
 pub type Meters = Decimal(2)
 
@@ -122,7 +129,7 @@ fn squared_distance_to_path(p: Point, path: [Point]) -> Int {
 
 fn root_rounded_up(n: Int) -> Int {
   require n >= 0
-  claim 0 <= result <= 3_037_000_500
+  claim 0 <= result <= max_distance
   claim n <= square(result) and (result == 0 or n > square(result - 1))
 
   root = n.isqrt()
@@ -154,16 +161,14 @@ fn Outline.distance(self, p: Point) -> Int {
   root_rounded_up(min(closing, squared_distance_to_path(p, @corners)))
 }
 
-// A depth is the distance from p to a shape's edge: positive inside it, and negative outside. A
-// circle around p is wholly inside if depth > radius, and wholly outside if depth < -radius.
-pub fn Outline.depth(self, p: Point) -> Int {
+pub fn Outline.depth(self, p: Point) -> Depth {
   claim never panics
 
   if @winding(p) != 0 { @distance(p) } else { -@distance(p) }
 }
 
 // Where a strip overlaps itself, as inside a tight bend, its edge may be farther than this says.
-pub fn Strip.depth(self, p: Point) -> Int {
+pub fn Strip.depth(self, p: Point) -> Depth {
   claim never panics
 
   @buffer - root_rounded_up(squared_distance_to_path(p, @course))

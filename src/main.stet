@@ -3,6 +3,8 @@
 // A UDP server that tells a forest auditor whether a stump lies in a permitted cutting area. It
 // keeps nothing between requests, so a handheld whose datagram was lost just sends it again.
 
+must only panic explicitly
+
 import cli
 import io
 import net

@@ -4,7 +4,7 @@
 part proofs/rules
 
 import ./forest { Forest, Period }
-import ./geometry { Length, Point }
+import ./geometry { Depth, Length, Point }
 
 // The tree stood within `radius` of `center`, and was cut on some day of `period`.
 pub data Stump { center: Point, radius: Length, period: Period }
@@ -22,8 +22,8 @@ pub table Reason | verdict: Verdict {
 
 pub type Kind = permit | patch | stream
 
-// A feature, measured from the stump. Its depth is negative if the stump is outside it.
-pub data Reading { kind: Kind, name: Str, depth: Int }
+// A feature, measured from the stump.
+pub data Reading { kind: Kind, name: Str, depth: Depth }
 
 data PermitReading { reading: Reading, period: Period }
 
