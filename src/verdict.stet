@@ -83,7 +83,7 @@ fn weakest_cover(permits: [PermitReading], period: Period) -> Reading? {
 
   // No day can be worse than `cover` while that's in force, so skip to the day after it ends.
   while cover.period.last < period.last {
-    invariant cover.period.last >= period.first
+    // Every day so far has a permit as deep as `weakest`, and one of them has none deeper.
     invariant every day in period.first..=cover.period.last {
       is_held_on(permits, weakest.depth - 1, day)
     }

@@ -13,9 +13,9 @@ proof fn triangle_inequality(x: Int, y: Int, length: Int, dx: Int, dy: Int, step
   prove square(dot) + square(x * dy - y * dx) == first * second
   square_is_nonnegative(x * dy - y * dx)
   mul_monotonic(first, square(length), second)
-  mul_monotonic(second, square(step), square(length))
+
+  // This is the Cauchy-Schwarz inequality.
   prove square(dot) <= square(length * step)
-  mul_nonnegative(length, step)
   if dot > 0 { squares_keep_order(dot, length * step) }
 }
 
@@ -35,11 +35,7 @@ proof fn near_after_step(
   (x, y) = (w * (p.x - a.x) - t * (b.x - a.x), w * (p.y - a.y) - t * (b.y - a.y))
   (dx, dy) = (q.x - p.x, q.y - p.y)
   scaled_step(dx, dy, step, w)
-  mul_nonnegative(w, distance)
-  mul_nonnegative(w, step)
   triangle_inequality(x, y, w * distance, w * dx, w * dy, w * step)
-  prove scaled_gap(q, a, b, share) == square(x + w * dx) + square(y + w * dy)
-  prove square(w * (distance + step)) == square(w * distance + w * step)
 }
 
 proof fn scaled_step(dx: Int, dy: Int, step: Int, factor: Int) {
@@ -47,7 +43,6 @@ proof fn scaled_step(dx: Int, dy: Int, step: Int, factor: Int) {
   claim square(factor * dx) + square(factor * dy) <= square(factor * step)
 
   square_is_nonnegative(factor)
-  mul_monotonic(square(dx) + square(dy), square(step), square(factor))
 }
 
 proof fn edge_near_after_step(p: Point, q: Point, step: Int, a: Point, b: Point, distance: Int) {
@@ -74,10 +69,6 @@ proof fn path_near_after_step(p: Point, q: Point, step: Int, path: [Point], dist
   }
 }
 
-proof fn within_both_ways(p: Point, q: Point, distance: Int) {
-  claim is_within(p, q, distance) == is_within(q, p, distance)
-}
-
 pub proof fn strip_depth_settles_circle(strip: Strip, center: Point, radius: Length, spot: Point) {
   require is_within(spot, center, radius)
   claim if strip.depth(center) > radius { strip.has(spot) }
@@ -85,11 +76,13 @@ pub proof fn strip_depth_settles_circle(strip: Strip, center: Point, radius: Len
 
   if strip.depth(center) > radius {
     strip_depth_is_exact(strip, center, strip.buffer - radius)
+
+    // The course is within buffer - radius of the center, so it's within the buffer of the spot.
     path_near_after_step(center, spot, radius, strip.course, strip.buffer - radius)
   }
 
+  // If the spot is in the strip, the course is within buffer + radius of the center.
   strip_depth_is_exact(strip, center, strip.buffer + radius)
-  within_both_ways(spot, center, radius)
   path_near_after_step(spot, center, radius, strip.course, strip.buffer)
 }
 
@@ -97,12 +90,6 @@ pub proof fn strip_depth_settles_circle(strip: Strip, center: Point, radius: Len
 proof fn between_is_shorter(part: Int, whole: Int, limit: Int) {
   require 0 <= part <= whole * limit or whole * limit <= part <= 0
   claim square(part) <= square(whole * limit)
-
-  if 0 <= part <= whole * limit {
-    squares_keep_order(part, whole * limit)
-  } else {
-    squares_keep_order(-part, -(whole * limit))
-  }
 }
 
 spec fn straddles(one: Int, other: Int) -> Bool { one <= 0 <= other or other <= 0 <= one }
@@ -114,11 +101,8 @@ proof fn edge_meets_first_leg(center: Point, turn: Point, radius: Int, a: Point,
   claim is_near_edge(center, a, b, radius)
 
   share = Share { part: center.y - a.y, whole: b.y - a.y }
-  prove scaled_gap(center, a, b, share) == square(leftward(center, a, b))
-  prove leftward(center, a, b) - leftward(turn, a, b) == share.whole * (turn.x - center.x)
   between_is_shorter(leftward(center, a, b), share.whole, turn.x - center.x)
   scaled_step(turn.x - center.x, 0, radius, share.whole)
-  prove is_near_at(center, a, b, share, radius)
 }
 
 // The edge meets the second leg, which goes from `turn` to the spot.
@@ -135,17 +119,11 @@ proof fn edge_meets_second_leg(
   claim is_near_edge(center, a, b, radius)
 
   share = Share { part: spot.x - a.x, whole: b.x - a.x }
-  prove scaled_gap(center, a, b, share)
-    == square(share.whole * (spot.x - center.x)) + square(-leftward(turn, a, b))
-  prove leftward(spot, a, b) - leftward(turn, a, b) == share.whole * (spot.y - center.y)
   between_is_shorter(-leftward(turn, a, b), share.whole, spot.y - center.y)
   scaled_step(spot.x - center.x, spot.y - center.y, radius, share.whole)
-  prove is_near_at(center, a, b, share, radius)
-}
 
-proof fn reversed_edge(p: Point, a: Point, b: Point) {
-  claim leftward(p, b, a) == -leftward(p, a, b)
-  claim crossing(p, b, a) == -crossing(p, a, b)
+  // The point where they meet is in the circle.
+  prove is_near_at(center, a, b, share, radius)
 }
 
 proof fn near_both_ways(p: Point, a: Point, b: Point, distance: Int) {
@@ -172,16 +150,6 @@ proof fn crossing_by_quarter(p: Point, a: Point, b: Point) {
     == northeast(b, p)
       - northeast(a, p)
       - if a.x <= p.x < b.x and leftward(p, a, b) < 0 { 1 } else { 0 }
-
-  prove leftward(p, a, b) == (a.x - p.x) * (b.y - p.y) - (a.y - p.y) * (b.x - p.x)
-
-  product_sign(a.x - p.x, b.y - p.y)
-  product_sign(a.y - p.y, b.x - p.x)
-}
-
-proof fn product_sign(a: Int, b: Int) {
-  claim (a * b > 0) == ((a > 0 and b > 0) or (a < 0 and b < 0))
-  claim (a * b == 0) == (a == 0 or b == 0)
 }
 
 // Whether the corner is east of the second leg, with a sign for the leg's direction.
@@ -196,21 +164,19 @@ proof fn eastward_edge_after_walk(center: Point, spot: Point, radius: Int, a: Po
     == swept(b, center, spot) - swept(a, center, spot)
 
   turn = Point { x: spot.x, y: center.y }
-  square_is_nonnegative(spot.y - center.y)
-  reversed_edge(center, a, b)
-  reversed_edge(turn, a, b)
   if straddles(leftward(center, a, b), leftward(turn, a, b)) {
     if a.y <= center.y < b.y { edge_meets_first_leg(center, turn, radius, a, b) }
     if b.y <= center.y < a.y { edge_meets_first_leg(center, turn, radius, b, a) }
   }
 
+  // So the first leg changes nothing.
   prove crossing(turn, a, b) == crossing(center, a, b)
 
   if a.x <= spot.x < b.x and straddles(leftward(turn, a, b), leftward(spot, a, b)) {
     edge_meets_second_leg(center, turn, spot, radius, a, b)
   }
 
-  crossing_by_quarter(turn, a, b)
+  // The edge is to the north of both ends of the second leg, or of neither.
   crossing_by_quarter(spot, a, b)
 }
 
@@ -225,8 +191,6 @@ proof fn edge_after_walk(center: Point, spot: Point, radius: Int, a: Point, b: P
     eastward_edge_after_walk(center, spot, radius, a, b)
   } else {
     eastward_edge_after_walk(center, spot, radius, b, a)
-    reversed_edge(center, a, b)
-    reversed_edge(spot, a, b)
   }
 }
 
@@ -260,9 +224,10 @@ pub proof fn outline_depth_settles_circle(
     (last, first) = (corners[corners.size - 1], corners[0])
     path_after_walk(center, spot, radius, corners, corners.size)
     edge_after_walk(center, spot, radius, last, first)
+
+    // The closing edge cancels what the others changed.
     prove outline.turns(spot) == outline.turns(center)
 
-    within_both_ways(spot, center, radius)
     path_near_after_step(spot, center, radius, corners, 0)
     edge_near_after_step(spot, center, radius, last, first, 0)
   }

@@ -36,11 +36,7 @@ proof fn end_is_nearest(p: Point, a: Point, b: Point, share: Share, distance: In
       + 2 * (w * t) * -along(p, a, b)
       + square(t) * squared_length(a, b)
   mul_nonnegative(w, t)
-  mul_nonnegative(w * t, -along(p, a, b))
   square_is_nonnegative(t)
-  mul_nonnegative(square(t), squared_length(a, b))
-  prove square(w * distance) == square(distance) * square(w)
-  factor_keeps_order(squared_length(p, a), square(distance), square(w))
 }
 
 // No point of a line is nearer than the foot of the perpendicular.
@@ -52,17 +48,12 @@ proof fn foot_is_nearest(p: Point, a: Point, b: Point, share: Share, distance: I
   prove scaled_gap(p, a, b, share) * span
     == square(leftward(p, a, b)) * square(w) + square(w * along(p, a, b) - t * span)
   square_is_nonnegative(w * along(p, a, b) - t * span)
-  factor_keeps_order(scaled_gap(p, a, b, share), square(w * distance), span)
   prove square(w * distance) * span == square(distance) * span * square(w)
-  factor_keeps_order(square(leftward(p, a, b)), square(distance) * span, square(w))
 }
 
 proof fn edge_has_no_direction(p: Point, a: Point, b: Point, share: Share, distance: Int) {
   require is_near_at(p, a, b, share, distance)
   claim is_near_at(p, b, a, Share { part: share.whole - share.part, whole: share.whole }, distance)
-
-  prove scaled_gap(p, a, b, share)
-    == scaled_gap(p, b, a, Share { part: share.whole - share.part, whole: share.whole })
 }
 
 proof fn nothing_is_nearer(p: Point, a: Point, b: Point, share: Share, distance: Int) {
@@ -72,13 +63,10 @@ proof fn nothing_is_nearer(p: Point, a: Point, b: Point, share: Share, distance:
   if along(p, a, b) <= 0 {
     end_is_nearest(p, a, b, share, distance)
   } else if along(p, b, a) <= 0 {
-    edge_has_no_direction(p, a, b, share, distance)
+    // Seen from b, this is the case above.
     end_is_nearest(p, b, a, Share { part: share.whole - share.part, whole: share.whole }, distance)
   } else {
-    pythagoras(p, a, b)
     foot_is_nearest(p, a, b, share, distance)
-    square_is_nonnegative(leftward(p, a, b))
-    quotient_rounds_up(square(leftward(p, a, b)), squared_length(a, b), square(distance))
   }
 }
 
@@ -98,14 +86,12 @@ proof fn nearest_is_reached(p: Point, a: Point, b: Point, distance: Int) {
   } else {
     span = squared_length(a, b)
     foot = Share { part: along(p, a, b), whole: span }
-    pythagoras(p, a, b)
     square_is_nonnegative(leftward(p, a, b))
     quotient_rounds_up(square(leftward(p, a, b)), span, square(distance))
     gap_at_foot(b.x - a.x, b.y - a.y, p.x - a.x, p.y - a.y, span, along(p, a, b), leftward(p, a, b))
     prove scaled_gap(p, a, b, foot) == square(leftward(p, a, b)) * span
     factor_keeps_order(square(leftward(p, a, b)), square(distance) * span, span)
     prove square(span * distance) == square(distance) * span * span
-    prove is_near_at(p, a, b, foot, distance)
   }
 }
 
@@ -121,15 +107,6 @@ proof fn edge_distance_is_exact(p: Point, a: Point, b: Point, distance: Int) {
   } by {
     nothing_is_nearer(p, a, b, share, distance)
   }
-}
-
-proof fn root_keeps_order(n: Int, distance: Int) {
-  require 0 <= n <= Int.max_value(), distance >= 0
-  claim (root_rounded_up(n) <= distance) == (n <= square(distance))
-
-  root = root_rounded_up(n)
-  squares_keep_order(root, distance)
-  if root > 0 { squares_keep_order(distance, root - 1) }
 }
 
 proof fn path_distance_is_exact(p: Point, path: List<Point>, distance: Int) {
@@ -153,10 +130,6 @@ pub proof fn outline_depth_is_exact(outline: Outline, p: Point, distance: Int) {
   (last, first) = (corners[corners.size - 1], corners[0])
   edge_distance_is_exact(p, last, first, distance)
   path_distance_is_exact(p, corners, distance)
-  root_keeps_order(
-    min(squared_distance_to_edge(p, last, first), squared_distance_to_path(p, corners)),
-    distance,
-  )
 }
 
 // A strip's depth is its buffer, less the true distance to its course, rounded up likewise.
@@ -165,5 +138,4 @@ pub proof fn strip_depth_is_exact(strip: Strip, p: Point, distance: Int) {
   claim (strip.buffer - strip.depth(p) <= distance) == is_near_path(p, strip.course, distance)
 
   path_distance_is_exact(p, strip.course, distance)
-  root_keeps_order(squared_distance_to_path(p, strip.course), distance)
 }

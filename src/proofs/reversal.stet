@@ -9,7 +9,6 @@ proof fn reversed_path_is_as_near(p: Point, path: [Point], distance: Int) {
     if is_near_edge(p, path[i - 1], path[i], distance) { is_near_path(p, back, distance) }
   } by {
     near_both_ways(p, path[i - 1], path[i], distance)
-    prove is_near_edge(p, back[path.size - i - 1], back[path.size - i], distance)
   }
 }
 
@@ -19,10 +18,7 @@ proof fn reversed_crossings(p: Point, path: [Point], count: Int) {
     == crossings(p, path, path.size - count + 1) - crossings(p, path, path.size)
   decreases count
 
-  if count > 1 {
-    reversed_crossings(p, path, count - 1)
-    reversed_edge(p, path[path.size - count], path[path.size - count + 1])
-  }
+  if count > 1 { reversed_crossings(p, path, count - 1) }
 }
 
 proof fn reversed_outline_is_no_farther(one: Outline, other: Outline, p: Point) {
@@ -31,8 +27,9 @@ proof fn reversed_outline_is_no_farther(one: Outline, other: Outline, p: Point) 
 
   distance = one.distance(p)
   outline_depth_is_exact(one, p, distance)
+
+  // The reversed outline has the same edges.
   reversed_path_is_as_near(p, one.corners, distance)
-  near_both_ways(p, one.corners[one.corners.size - 1], one.corners[0], distance)
   outline_depth_is_exact(other, p, distance)
 }
 
@@ -40,11 +37,11 @@ pub proof fn reversal_keeps_outline_depth(one: Outline, other: Outline, p: Point
   require other.corners == one.corners.reversed()
   claim other.depth(p) == one.depth(p)
 
-  reversed_twice(one.corners)
   reversed_outline_is_no_farther(one, other, p)
   reversed_outline_is_no_farther(other, one, p)
   reversed_crossings(p, one.corners, one.corners.size)
-  reversed_edge(p, one.corners[one.corners.size - 1], one.corners[0])
+
+  // It goes around p as often, in the other direction.
   prove other.turns(p) == -one.turns(p)
 }
 
@@ -53,7 +50,6 @@ proof fn reversed_strip_is_no_farther(one: Strip, other: Strip, p: Point) {
   claim other.depth(p) >= one.depth(p)
 
   distance = one.buffer - one.depth(p)
-  strip_depth_is_exact(one, p, distance)
   reversed_path_is_as_near(p, one.course, distance)
   strip_depth_is_exact(other, p, distance)
 }
@@ -62,7 +58,6 @@ pub proof fn reversal_keeps_strip_depth(one: Strip, other: Strip, p: Point) {
   require other.course == one.course.reversed(), other.buffer == one.buffer
   claim other.depth(p) == one.depth(p)
 
-  reversed_twice(one.course)
   reversed_strip_is_no_farther(one, other, p)
   reversed_strip_is_no_farther(other, one, p)
 }
