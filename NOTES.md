@@ -21,3 +21,20 @@
 4. Enlarging my error radius never makes an uncertain verdict certain.
 5. Reversing an outline's points changes nothing in the answer.
 6. A request or a map that can't be read exactly is refused, and never gets a guessed verdict.
+
+## Other rules that a user would notice
+- A circle that just touches an edge counts as crossing it, even with a radius of 0.
+- A number with more than two decimals is refused, in a request or a map. It's never rounded.
+- A datagram gets no reply if it's over 512 bytes, or its first word isn't `check`.
+- An error has the tag `?` if the request's tag was missing or bad.
+- If the map has no permits, a `no_permit` answer ends after its reason.
+- A position far from all that's mapped is prohibited. Its distance shows that something is off.
+- If both a protected area and a permit leave a doubt, the protected area is named.
+- Of features at the same distance, a patch is named before a stream, and both before a permit.
+  A permit is named before its renewal. Otherwise the map's order decides.
+- A strip is round at the ends of its course. Inside one, the distance is the buffer less the
+  distance to the course, which in a tight bend can be less than the way out.
+- An outline may run either way, and may repeat its first point at the end. It may touch itself,
+  but a map is refused if two edges of an outline cross between their ends.
+- A map is refused if it has an unknown field. A name is 1 to 200 bytes of printable text, and
+  needn't be unique, since a stream may be mapped in several reaches.
