@@ -93,7 +93,7 @@ fn along(p: Point, a: Point, b: Point) -> Int {
 }
 
 // How far p is to the left of the line from a to b, times the distance from a to b.
-fn leftward(p: Point, a: Point, b: Point) -> Int {
+pub fn leftward(p: Point, a: Point, b: Point) -> Int {
   (b.x - a.x) * (p.y - a.y) - (b.y - a.y) * (p.x - a.x)
 }
 
@@ -172,30 +172,4 @@ pub fn Strip.depth(self, p: Point) -> Depth {
   claim never panics
 
   @buffer - root_rounded_up(squared_distance_to_path(p, @course))
-}
-
-data Edge { from: Point, to: Point }
-
-fn Edge.west(self) -> Int { min(@from.x, @to.x) }
-
-fn Edge.east(self) -> Int { max(@from.x, @to.x) }
-
-// Whether the ends of `other` are on opposite sides of this edge's line, with neither on it.
-fn Edge.splits(self, other: Edge) -> Bool {
-  leftward(other.from, @from, @to).sign() * leftward(other.to, @from, @to).sign() < 0
-}
-
-// Edges that only touch don't cross, so an outline may go in to a hole and come back the same way.
-pub fn Outline.crosses_itself(self) -> Bool {
-  count = @corners.size
-  var edges = List.filled_by(count, i => Edge { from: @corners[i], to: @corners[(i + 1) % count] })
-  edges.sort_by_int(edge => edge.west())
-  for i, edge in edges {
-    for other in edges[i + 1..] {
-      if other.west() >= edge.east() { break }
-      if edge.splits(other) and other.splits(edge) { return true }
-    }
-  }
-
-  false
 }

@@ -74,25 +74,3 @@ test "depths agree with plain versions" (pairs: Corners, x: Small, y: Small) {
   to_course = distances[..distances.size - 1].min() else panic("there are edges")
   expect F64(Strip { course: corners, buffer: 7 }.depth(p)) == 7.0 - to_course
 }
-
-test "an outline may touch itself, but not cross" {
-  expect Outline { corners: points([(0, 0), (9, 0), (0, 9), (9, 9)]) }.crosses_itself()
-
-  around_hole = [(0, 0), (90, 0), (90, 90), (0, 90), (0, 0), (30, 30), (30, 60), (60, 30), (30, 30)]
-  outline = Outline { corners: around_hole.map(((x, y)) => Point { x, y }) }
-  expect not outline.crosses_itself()
-  expect outline.depth(Point { x: 35, y: 35 }) == -5
-}
-
-test "the sweep finds a crossing if trying every pair of edges does" (pairs: Corners) {
-  corners = pairs.map(((x, y)) => Point { x, y })
-  edges = List.filled_by(corners.size, i => Edge {
-    from: corners[i],
-    to: corners[(i + 1) % corners.size],
-  })
-
-  expect Outline { corners }.crosses_itself()
-    == edges.any(a => edges.any(b => a.splits(b) and b.splits(a)))
-  expect Outline { corners }.crosses_itself()
-    == Outline { corners: corners.reversed() }.crosses_itself()
-}

@@ -2,6 +2,7 @@
 
 import json { Json }
 import time { Date }
+import ./drawing
 import ./forest { Forest, Patch, Period, Permit, Stream }
 import ./geometry { Meters, Outline, Point, Strip }
 
@@ -39,7 +40,7 @@ fn points(positions: [Position]) -> List<Point> {
 }
 
 fn is_outline(positions: [Position]) -> Bool {
-  positions.size >= 3 and not Outline { corners: points(positions) }.crosses_itself()
+  positions.size >= 3 and not drawing.crosses_itself(points(positions))
 }
 
 fn PermitEntry.permit(self) -> Permit {
