@@ -11,6 +11,9 @@
   may have been cut in time. Prohibited means that no spot in the circle was allowed on any day.
 - **Do protected patches and streams have dates?** The spec dates only permits, so the others hold
   on every day and against every permit.
+- **What's inside an outline that goes over the same ground twice?** Nothing says, so the map is
+  refused. A hole that's listed in the same direction as its outer ring could be a hole or an
+  overlap, and either guess could permit a barred stump, in a permit or in a patch.
 
 ## Rules that must always hold
 1. A stump is called permitted only if every spot in my error circle was allowed on every day of
@@ -34,7 +37,10 @@
   A permit is named before its renewal. Otherwise the map's order decides.
 - A strip is round at the ends of its course. Inside one, the distance is the buffer less the
   distance to the course, which in a tight bend can be less than the way out.
-- An outline may run either way, and may repeat its first point at the end. It may touch itself,
-  but a map is refused if two edges of an outline cross between their ends.
+- An outline may run either way, and may repeat a point. It may touch itself, and go in to a hole or
+  out to an island and come back the same way. A hole runs the opposite way to the ring around it,
+  and an island the same way as the rest. A line that's traced out and back still counts as an edge.
+- A map is refused if an outline crosses itself, has a hole or an island that runs the wrong way,
+  encloses nothing, or closes off any ground with a line that it traces twice.
 - A map is refused if it has an unknown field. A name is 1 to 200 bytes of printable text, and
   needn't be unique, since a stream may be mapped in several reaches.

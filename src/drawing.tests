@@ -26,3 +26,46 @@ test "the sweep finds a crossing if trying every pair of edges does" (pairs: Cor
   expect crosses_itself(corners) == edges.any(a => edges.any(b => a.splits(b) and b.splits(a)))
   expect crosses_itself(corners) == crosses_itself(corners.reversed())
 }
+
+// Takes points such as "0,0 9,0 0,9", and expects the same result when they're reversed.
+fn accepts(drawn: Str) -> Bool {
+  corners = drawn.words().map(word => {
+    numbers = word.split(',').filter_map(number => number.to_int())
+    Point { x: numbers[0], y: numbers[1] }
+  })
+
+  expect is_unambiguous(corners.reversed()) == is_unambiguous(corners)
+  is_unambiguous(corners)
+}
+
+test "an outline may repeat a point, and have holes, islands and spurs" {
+  expect accepts("0,0 9,0 9,0 9,9 0,0")
+  expect accepts("0,0 9,0 9,9 0,9 0,0 4,4 4,6 6,6 6,4 4,4")  // a hole
+  expect accepts("0,0 9,0 9,9 0,9 0,5 3,6 3,4 0,5")          // a hole at the edge
+  expect accepts("0,0 9,0 9,9 5,0 0,9")                      // a corner on another edge
+  expect accepts("0,0 2,0 2,2 5,5 9,5 9,9 5,5 2,2")          // an island
+  expect accepts("0,0 9,0 7,0 7,7")                          // a spur
+}
+
+test "a hole has to run the other way, and an island the same way" {
+  expect not accepts("0,0 9,0 9,9 0,9 0,0 4,4 6,4 6,6 4,6 4,4")
+  expect not accepts("0,0 9,0 9,9 0,9 0,5 3,4 3,6 0,5")
+  expect not accepts("0,0 2,0 2,2 5,5 9,9 9,5 5,5 2,2")
+}
+
+test "an outline may not cross itself at a corner" {
+  expect not accepts("0,0 4,4 8,8 8,0 4,4 0,8")
+  expect not accepts("0,0 8,8 8,0 4,4 0,8")
+}
+
+test "no ground may be traced twice, in either direction" {
+  expect not accepts("0,0 9,0 9,9 0,0 9,0 9,9")
+  expect not accepts("0,0 9,0 9,9 0,0 9,9 9,0")
+  expect not accepts("0,0 9,0 9,9 0,0 9,9 9,4 9,0 5,0")  // back through other points
+  expect not accepts("5,5 9,5 9,9 5,5 0,5 0,0 5,5 0,0 0,5")  // beside ground that's traced once
+  expect not accepts("0,0 9,0 9,9 0,0 5,1 8,1 8,4 5,1 8,4 8,1 5,1")  // inside such ground
+}
+
+test "an outline has to enclose something" {
+  expect not accepts(each("", "1,1 1,1 1,1", "0,0 9,0 0,0", "0,0 4,4 9,9", "0,0 9,0 9,9 9,0"))
+}

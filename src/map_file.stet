@@ -14,9 +14,11 @@ type Position = [Axis; 2]
 type Course = List<Position> where it.size >= 2
 type Buffer = Meters where 0 <= it <= 10_000_000
 
-// Corners that are listed out of order would enclose the wrong ground.
+// Corners that are listed out of order, or a hole that runs the wrong way, would enclose the wrong
+// ground.
 type Corners = List<Position>
-  where is_outline(it), "must have at least 3 points, and not cross itself"
+  where is_outline(it),
+    "must go once around some ground without crossing itself, and the other way around any hole"
 
 data PermitEntry { name: Name, first_day: Date, last_day: Date, outline: Corners }
   where first_day <= last_day, "has its last day before its first"
@@ -40,7 +42,7 @@ fn points(positions: [Position]) -> List<Point> {
 }
 
 fn is_outline(positions: [Position]) -> Bool {
-  positions.size >= 3 and not drawing.crosses_itself(points(positions))
+  positions.size >= 3 and drawing.is_unambiguous(points(positions))
 }
 
 fn PermitEntry.permit(self) -> Permit {

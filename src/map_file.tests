@@ -53,3 +53,17 @@ test "a bad outline is refused, with its place in the file" {
 test "an unknown field is refused" {
   expect complaint(`"name"`, `"revoked": true, "name"`).contains("column 15 isn't allowed")
 }
+
+// Each of these was once accepted, and let a stump at 50 50 be called permitted.
+test "an outline that leaves a doubt about its inside is refused" {
+  square = "[0, 0], [100, 0], [100, 100], [0, 100], [0, 0]"
+  permit = "[0, 0], [10.25, 0], [0, -10000000]"
+  hole_same_way = "{square}, [40, 40], [60, 40], [60, 60], [40, 60], [40, 40]"
+  expect complaint(permit, hole_same_way).contains("permits[0].outline")
+
+  hole_other_way = "{square}, [40, 40], [40, 60], [60, 60], [60, 40], [40, 40]"
+  expect complaint(permit, hole_other_way) == "accepted"
+
+  once_each_way = "{square}, [0, 100], [100, 100], [100, 0]"
+  expect complaint("[1, 1], [2, 1], [1, 2]", once_each_way).contains("patches[0].outline")
+}
