@@ -1,0 +1,217 @@
+// Checks what "inside" means, above all where an outline touches itself. The model draws the
+// outline in ink and floods the regions between its lines. The outermost is outside, and each line
+// leads from outside to inside or back. So it counts no turns, and ignores the order of the points.
+//
+// Its lines run along a grid or its diagonals, where pixels are exact. The code also gets each
+// drawing skewed and enlarged, so that it meets other slopes.
+import random
+import ./drawing
+import ./geometry { Outline, Point }
+
+data Spot { x: Int, y: Int }
+
+// Corners are this many pixels apart, which leaves a pixel in each triangle of the grid.
+const pitch = 4
+
+const directions: List<(Int, Int)> = [
+  (1, 0),
+  (1, 1),
+  (0, 1),
+  (-1, 1),
+  (-1, 0),
+  (-1, -1),
+  (0, -1),
+  (1, -1),
+]
+
+fn Spot.moved(self, direction: Int, count: Int) -> Spot {
+  (x, y) = directions[direction.floor_mod(8)]
+  Spot { x: @x + x * count, y: @y + y * count }
+}
+
+// Returns none if the way isn't along the grid or a diagonal.
+fn Spot.direction_to(self, other: Spot) -> Int? {
+  (x, y) = (other.x - @x, other.y - @y)
+  if x != 0 and y != 0 and x.abs() != y.abs() { return none }
+  directions.find((x.sign(), y.sign()))
+}
+
+// One step of the pen along the grid, by the pixel at its middle.
+data Stroke { middle: Spot, direction: Int }
+
+// `regions` has a number for each pixel, row by row. It's `ink` on a line.
+data Picture { width: Int, regions: List<Int>, strokes: List<Stroke>, has_crossing: Bool }
+
+const ink = -1
+const blank = -2
+
+// There's a margin of one pixel, so region 0 surrounds the drawing.
+fn Picture.index(self, spot: Spot) -> Int { (spot.y + 1) * @width + spot.x + 1 }
+
+fn Picture.spot(self, index: Int) -> Spot { Spot { x: index % @width - 1, y: index / @width - 1 } }
+
+fn Picture.sides(self, stroke: Stroke) -> (Int, Int) {
+  left = stroke.middle.moved(stroke.direction + 2, 1)
+  right = stroke.middle.moved(stroke.direction - 2, 1)
+  (@regions[@index(left)], @regions[@index(right)])
+}
+
+fn draw(corners: [Spot], size: Int) -> Picture {
+  width = size * pitch + 3
+  regions = List.filled(width * width, blank)
+  var picture = Picture { width, regions, strokes: [], has_crossing: false }
+  var slopes = Map<Spot, Int>()
+  for i, from in corners {
+    to = corners[(i + 1) % corners.size]
+    direction = from.direction_to(to) else continue
+    length = max((to.x - from.x).abs(), (to.y - from.y).abs())
+    for step in 0..length {
+      pixel = from.moved(direction, step)
+      picture.regions[picture.index(pixel)] = ink
+      if step % pitch == pitch / 2 { picture.strokes.push(Stroke { middle: pixel, direction }) }
+      if step > 0 and slopes.get_or_insert(pixel, direction % 4) != direction % 4 {
+        picture.has_crossing = true
+      }
+    }
+  }
+
+  for index in 0..width * width { picture.flood(index) }
+  picture
+}
+
+fn Picture.flood(edit self, start: Int) {
+  var waiting: List<Int> = [start]
+  while waiting.pop() is some(index) {
+    if @regions.get(index) != blank { continue }
+    @regions[index] = start
+
+    // A step off the side comes back in the opposite margin, which is the same region.
+    waiting.extend([index - 1, index + 1, index - @width, index + @width])
+  }
+}
+
+// Whether each region is inside, going by the first way to it that's found.
+fn Picture.shading(self) -> Map<Int, Bool> {
+  var shading = Map.of_pairs([(0, false)]), known = 0
+  while known < shading.size {
+    known = shading.size
+    for stroke in @strokes {
+      (left, right) = @sides(stroke)
+      if shading.get(left) == true { _ = shading.get_or_insert(right, false) }
+      if shading.get(left) == false { _ = shading.get_or_insert(right, true) }
+      if shading.get(right) == true { _ = shading.get_or_insert(left, false) }
+      if shading.get(right) == false { _ = shading.get_or_insert(left, true) }
+    }
+  }
+
+  shading
+}
+
+// The rule in NOTES.md: each line between two regions has the inside on one side, and on balance is
+// traced once, always with the inside on the same hand.
+fn Picture.is_readable(self) -> Bool {
+  if @has_crossing { return false }
+  shading = @shading()
+  var laps = Map<Spot, Int>()
+  for stroke in @strokes {
+    (left, right) = @sides(stroke)
+    if left == right { continue }
+    if shading.get(left) == shading.get(right) { return false }
+    laps.get_or_insert(stroke.middle, 0) += if shading.get(left) == true { 1 } else { -1 }
+  }
+
+  not laps.is_empty()
+    and (laps.all((_, count) => count == 1) or laps.all((_, count) => count == -1))
+}
+
+type View = upright | skewed
+
+fn View.point(self, spot: Spot) -> Point {
+  match self {
+    :upright => Point { x: spot.x, y: spot.y }
+    :skewed => Point {
+      x: 17_000_003 * spot.x - 11_000_027 * spot.y,
+      y: 900_000_000 - 5_000_011 * spot.x - 41_000_041 * spot.y,
+    }
+  }
+}
+
+// Compares the code with the model, and returns whether the outline is accepted.
+fn compare(corners: [Spot], size: Int) -> Bool {
+  picture = draw(corners, size)
+  is_readable = picture.is_readable()
+  for view in View.all {
+    outline = Outline { corners: corners.map(corner => view.point(corner)) }
+    expect drawing.is_unambiguous(outline.corners) == is_readable
+    if not is_readable { continue }
+    shading = picture.shading()
+    for index, region in picture.regions {
+      side = if region == ink { 0 } else if shading.get(region) == true { 1 } else { -1 }
+      expect outline.depth(view.point(picture.spot(index))).sign() == side
+    }
+  }
+
+  is_readable
+}
+
+// Tries each way to go on from `corners`, and counts the outlines that are accepted.
+fn compare_all(corners: [Spot], max_corners: Int) -> Int {
+  last = corners[corners.size - 1]
+  is_closed = corners.size >= 3 and last.direction_to(corners[0]) is not none
+  var accepted = if is_closed and compare(corners, 2) { 1 } else { 0 }
+  if corners.size == max_corners { return accepted }
+  for cell in 0..9 {
+    next = Spot { x: cell % 3 * pitch, y: cell / 3 * pitch }
+    if last.direction_to(next) is none { continue }
+    accepted += compare_all(corners + [next], max_corners)
+  }
+
+  accepted
+}
+
+test "every outline of up to six corners on nine points is read as it's drawn" {
+  // The other starting points are turns of these.
+  (x, y) = each((0, 0), (pitch, 0), (pitch, pitch))
+  expect compare_all([Spot { x, y }], 6) > 100
+}
+
+// Returns a way from `start` and back to it: out along a line, around a triangle or a square, and
+// home. It may skip the line or the ring, or go around again in either direction.
+fn detour(edit rng: random.Rng, start: Spot) -> List<Spot> {
+  gate = start.moved(rng.below(8), rng.below(3) * pitch)
+  (direction, side) = (rng.below(8), (1 + rng.below(2)) * pitch)
+  turn = direction + if rng.below(2) == 0 { 2 } else { -2 }
+  var ring: List<Spot> = [gate.moved(direction, side), gate.moved(turn, side)]
+  if rng.below(2) == 0 { ring.insert(1, ring[0].moved(turn, side)) }
+  match rng.below(8) {
+    0 => [gate, start]
+    1 => [gate] + ring + [gate] + ring + [gate, start]
+    2 => [gate] + ring + [gate] + ring.reversed() + [gate, start]
+    else => [gate] + ring + [gate, start]
+  }
+}
+
+// Adds detours to a square, and keeps each one that leaves the outline readable.
+fn grow_outline(seed: Int) -> List<Spot> {
+  var rng = random.new(seed)
+  (low, high) = (rng.below(2) * pitch, (3 + rng.below(3)) * pitch)
+  var corners: List<Spot> =
+    [(low, low), (high, low), (high, high), (low, high)].map(((x, y)) => Spot { x, y })
+  for _ in 0..40 {
+    at = rng.below(corners.size)
+    added = detour(edit rng, corners[at])
+    if added.any(spot => min(spot.x, spot.y) < 0 or max(spot.x, spot.y) > 6 * pitch) { continue }
+    candidate = corners[..at + 1] + added + corners[at + 1..]
+    if compare(candidate, 6) { corners = candidate }
+  }
+
+  corners
+}
+
+test "outlines with holes, islands and spurs are read as they're drawn" (seed: Int) {
+  _ = grow_outline(seed)
+}
+
+test "the grown outlines do touch themselves" {
+  expect [1, 2, 3, 4, 5].sum(seed => grow_outline(seed).size) > 5 * 12
+}
