@@ -11,6 +11,8 @@
   may have been cut in time. Prohibited means that no spot in the circle was allowed on any day.
 - **Do protected patches and streams have dates?** The spec dates only permits, so the others hold
   on every day and against every permit.
+- **Which permit is a renewal?** The map doesn't link them, and a renewal's outline may differ. So
+  of two permits at the same distance, the one that begins first is named, even if they're unrelated.
 - **What's inside an outline that goes over the same ground twice?** Nothing says, so the map is
   refused. A hole that's listed in the same direction as its outer ring could be a hole or an
   overlap, and either guess could permit a barred stump, in a permit or in a patch.
@@ -34,7 +36,8 @@
 - A position far from all that's mapped is prohibited. Its distance shows that something is off.
 - If both a protected area and a permit leave a doubt, the protected area is named.
 - Of features at the same distance, a patch is named before a stream, and both before a permit.
-  A permit is named before its renewal. Otherwise the map's order decides.
+  A permit is named before its renewal, which is any permit that begins later. Otherwise the map's
+  order decides.
 - A strip is round at the ends of its course. Inside one, the distance is the buffer less the
   distance to the course, which in a tight bend can be less than the way out.
 - An outline may run either way, and may repeat a point. It may touch itself, and go in to a hole or

@@ -6,6 +6,9 @@ import ./geometry { Outline, Strip }
 // Both of its end days belong to a period.
 pub data Period { first: DayNumber, last: DayNumber } where first <= last
 
+// From 0000-01-01 to 9999-12-31, which is every day that a DayNumber can be.
+pub const all_time = Period { first: -719_528, last: 2_932_896 }
+
 pub spec fn Period.has(self, day: Int) -> Bool { @first <= day <= @last }
 
 pub fn Period.overlaps(self, other: Period) -> Bool {

@@ -3,7 +3,7 @@
 
 part proofs/rules
 
-import ./forest { Forest, Period }
+import ./forest { Forest, Period, all_time }
 import ./geometry { Depth, Length, Point }
 
 // The tree stood within `radius` of `center`, and was cut on some day of `period`.
@@ -49,6 +49,12 @@ spec fn is_missed_throughout(permits: [PermitReading], radius: Int, period: Peri
   }
 }
 
+// At the same depth, a permit comes before its renewal, which begins later.
+fn PermitReading.outranks(self, rival: PermitReading) -> Bool {
+  @reading.depth > rival.reading.depth
+    or (@reading.depth == rival.reading.depth and @period.first < rival.period.first)
+}
+
 // Of the permits in force on some day of `period`, the one that the stump is deepest in or nearest.
 fn best_permit(permits: [PermitReading], period: Period) -> PermitReading? {
   claim if result is some(best) { permits.has(best) and best.period.overlaps(period) }
@@ -61,7 +67,7 @@ fn best_permit(permits: [PermitReading], period: Period) -> PermitReading? {
   var best: PermitReading? = none
   for permit in permits {
     if not permit.period.overlaps(period) { continue }
-    if best is some(rival) and rival.reading.depth >= permit.reading.depth { continue }
+    if best is some(rival) and not permit.outranks(rival) { continue }
     best = permit
   }
 
@@ -101,7 +107,7 @@ fn weakest_cover(permits: [PermitReading], period: Period) -> Reading? {
 // Explains a circle that no permit reached during the period. `best` is the nearest that was in
 // force.
 fn without_permit(permits: [PermitReading], best: Reading?, radius: Length) -> Answer {
-  nearest = permits.max_by(permit => permit.reading.depth)?.reading
+  nearest = best_permit(permits, all_time)?.reading
   if nearest is some(reading) and not reading.misses(radius) {
     return Answer { reason: :wrong_dates, feature: reading }
   }

@@ -36,6 +36,11 @@ fn at(x: Coordinate, y: Coordinate, radius: Length, first: DayNumber, last: DayN
   described(judge(sample_forest(), stump))
 }
 
+fn in_forest(forest: Forest, x: Coordinate, first: DayNumber, last: DayNumber) -> Text {
+  stump = Stump { center: Point { x, y: 500 }, radius: 5, period: Period { first, last } }
+  described(judge(forest, stump))
+}
+
 test "the whole circle has to be inside, without touching the edge" {
   expect at(100, 500, 99, 10, 19) == "permitted clear first 100"
   expect at(100, 500, 100, 10, 19) == "uncertain near_edge first 100"
@@ -91,4 +96,28 @@ test "a protected area's edge casts no doubt where there's no permit anyway" {
 
 test "an empty map permits nothing" (stump: Stump) {
   expect described(judge(Forest {}, stump)) == "prohibited no_permit"
+}
+
+test "a permit is named before its renewal, whichever the map lists first" {
+  ground = box(0, 0, 1000, 1000)
+  var forest = Forest {
+    permits: [permit("first", 10, 21, ground), permit("renewal", 20, 29, ground)],
+  }
+
+  if each(false, true) { forest.permits.reverse() }
+
+  expect in_forest(forest, -100, 10, 29) == "prohibited no_permit first -100"
+  expect in_forest(forest, -100, 40, 40) == "prohibited no_permit first -100"
+  expect in_forest(forest, 100, 40, 40) == "prohibited wrong_dates first 100"
+  expect in_forest(forest, 100, 10, 30) == "uncertain partial_dates first 100"
+  expect in_forest(forest, 2, 20, 29) == "uncertain near_edge first 2"
+  expect in_forest(forest, 100, 20, 29) == "permitted clear first 100"
+  expect in_forest(forest, 100, 22, 29) == "permitted clear renewal 100"
+}
+
+test "of permits that begin on the same day, the map's first is named" {
+  ground = box(0, 0, 1000, 1000)
+  forest = Forest { permits: [permit("b", 10, 29, ground), permit("a", 10, 19, ground)] }
+  expect in_forest(forest, 100, 10, 19) == "permitted clear b 100"
+  expect in_forest(forest, 100, 40, 40) == "prohibited wrong_dates b 100"
 }
