@@ -1,0 +1,260 @@
+// Compares whole replies with a model that's written from README.md and NOTES.md. The code gets a
+// map file's text and a datagram's, and the model shares none of its types or its geometry.
+import random { Rng }
+import ./map_file
+import ./protocol
+
+// In centimeters from the stump.
+data Spot { x: Int, y: Int }
+
+// A fan of triangles around a hub. Most have slanted edges and notches.
+data Shape { hub: Spot, rim: List<Spot> }
+data Permit { shape: Shape, first: Int, last: Int }
+data Stream { course: List<Spot>, buffer: Int }
+
+// A day is a position in `calendar`. `origin` is where the stump is on the map's grid.
+data World {
+  permits: List<Permit>,
+  patches: List<Shape>,
+  streams: List<Stream>,
+  origin: Spot,
+  radius: Int,
+  first: Int,
+  last: Int,
+}
+
+const calendar = "2028-02-26 2028-02-27 2028-02-28 2028-02-29 2028-03-01 2028-03-02 2028-03-03"
+const day_count = 7
+
+fn area(a: Spot, b: Spot, c: Spot) -> Int {
+  (a.x * (b.y - c.y) + b.x * (c.y - a.y) + c.x * (a.y - b.y)).abs()
+}
+
+fn Shape.has(self, p: Spot) -> Bool {
+  for i, a in @rim {
+    b = @rim[(i + 1) % @rim.size]
+    if area(p, a, b) + area(@hub, p, b) + area(@hub, a, p) == area(@hub, a, b) { return true }
+  }
+
+  false
+}
+
+// Rounded up to a centimeter.
+fn distance_to_line(p: Spot, line: [Spot]) -> Int {
+  var least = F64.infinity()
+  for i in 1..line.size {
+    (a, b) = (line[i - 1], line[i])
+    (x, y, dx, dy) = (F64(p.x - a.x), F64(p.y - a.y), F64(b.x - a.x), F64(b.y - a.y))
+    share = if a == b { 0.0 } else { ((x * dx + y * dy) / (dx * dx + dy * dy)).clamp(0.0, 1.0) }
+    least = min(least, (x - share * dx).hypot(y - share * dy))
+  }
+
+  (least - 1e-9).ceil().to_int() else panic("a line has an edge")
+}
+
+const stump = Spot { x: 0, y: 0 }
+
+fn Shape.depth(self) -> Int {
+  distance = distance_to_line(stump, @rim + [@rim[0]])
+  if @has(stump) { distance } else { -distance }
+}
+
+fn World.allows(self, p: Spot, day: Int) -> Bool {
+  @permits.any(permit => permit.first <= day <= permit.last and permit.shape.has(p))
+    and not @patches.any(patch => patch.has(p))
+    and not @streams.any(stream => distance_to_line(p, stream.course) <= stream.buffer)
+}
+
+// `begins` is a permit's first day, and `number` is the feature's place in its list.
+data Feature { kind: Text, number: Int, depth: Int, begins: Int = 0 }
+
+// The permits in force on any of these days, in the order in which they'd be named.
+fn World.ranked_permits(self, first: Int, last: Int) -> List<Feature> {
+  var found = List<Feature>()
+  for number, permit in @permits {
+    if max(first, permit.first) > min(last, permit.last) { continue }
+    found.push(Feature {
+      kind: "permit",
+      number,
+      depth: permit.shape.depth(),
+      begins: permit.first,
+    })
+  }
+
+  found.sorted_by(permit => (-permit.depth, permit.begins, permit.number))
+}
+
+fn World.ranked_areas(self) -> List<Feature> {
+  var found = List<Feature>()
+  for number, patch in @patches {
+    found.push(Feature { kind: "patch", number, depth: patch.depth() })
+  }
+
+  for number, stream in @streams {
+    depth = stream.buffer - distance_to_line(stump, stream.course)
+    found.push(Feature { kind: "stream", number, depth })
+  }
+
+  found.sorted_by(area => (-area.depth, area.kind == "stream", area.number))
+}
+
+fn meters(centimeters: Int) -> Text {
+  sign = if centimeters < 0 { "-" } else { "" }
+  "{sign}{centimeters.abs() / 100}.{(centimeters.abs() % 100).zero_pad(2)}"
+}
+
+fn line(verdict: Str, reason: Str, feature: Feature?) -> Text {
+  start = "{verdict} s1 reason={reason}"
+  Feature { kind, number, depth, .. } = feature else return "{start}\n"
+  side = ["outside", "edge", "inside"][depth.sign() + 1]
+  "{start} feature={kind} side={side} distance={meters(depth.abs())} name={kind} {number}\n"
+}
+
+fn World.expected_reply(self) -> Text {
+  areas = @ranked_areas()
+  if areas.any(area => area.depth > @radius) { return line("prohibited", "protected", areas[0]) }
+
+  in_force = @ranked_permits(@first, @last)
+  all = @ranked_permits(0, day_count)
+  if not all.any(permit => permit.depth >= -@radius) {
+    return line("prohibited", "no_permit", (in_force + all).first())
+  }
+
+  if not in_force.any(permit => permit.depth >= -@radius) {
+    return line("prohibited", "wrong_dates", all[0])
+  }
+
+  if areas.any(area => area.depth >= -@radius) { return line("uncertain", "near_edge", areas[0]) }
+
+  var each_days_best = List<Feature>()
+  for day in @first..=@last {
+    reached = @ranked_permits(day, day).filter(permit => permit.depth >= -@radius)
+    if reached.is_empty() { return line("uncertain", "partial_dates", in_force[0]) }
+    each_days_best.push(reached[0])
+  }
+
+  weakest = each_days_best.sorted_by(permit => (permit.depth, permit.begins, permit.number))[0]
+  if weakest.depth <= @radius { return line("uncertain", "near_edge", weakest) }
+  line("permitted", "clear", (areas + [weakest]).sorted_by(feature => feature.depth.abs())[0])
+}
+
+fn date(day: Int) -> Text { calendar.words().list()[day] }
+
+fn World.json_points(self, spots: [Spot]) -> Text {
+  pairs = spots.map(spot => "[{meters(@origin.x + spot.x)}, {meters(@origin.y + spot.y)}]")
+  "[{pairs.join(", ")}]"
+}
+
+fn json_entries(kind: Str, fields: [Text]) -> Text {
+  entries = List.filled_by(fields.size, i => "\{\"name\": \"{kind} {i}\", {fields[i]}}")
+  "[{entries.join(", ")}]"
+}
+
+fn World.map_text(self) -> Text {
+  permits = @permits.map(permit => {
+    days = "\"first_day\": \"{date(permit.first)}\", \"last_day\": \"{date(permit.last)}\""
+    "{days}, \"outline\": {@json_points(permit.shape.rim)}"
+  })
+
+  patches = @patches.map(patch => "\"outline\": {@json_points(patch.rim)}")
+  streams = @streams.map(stream => {
+    "\"buffer\": {meters(stream.buffer)}, \"course\": {@json_points(stream.course)}"
+  })
+
+  """
+    \{"permits": {json_entries("permit", permits)},
+     "patches": {json_entries("patch", patches)},
+     "streams": {json_entries("stream", streams)}}
+    """
+}
+
+fn World.request(self) -> Text {
+  circle = "{meters(@origin.x)} {meters(@origin.y)} {meters(@radius)}"
+  "check s1 {circle} {date(@first)} {date(@last)}"
+}
+
+fn random_spot(edit rng: Rng, reach: Int) -> Spot {
+  Spot { x: rng.below(2 * reach + 1) - reach, y: rng.below(2 * reach + 1) - reach }
+}
+
+fn random_shape(edit rng: Rng, reach: Int, size: Int) -> Shape {
+  hub = random_spot(edit rng, reach)
+  var rim = List<Spot>()
+  for (x, y) in [(1, 0), (1, 1), (0, 1), (-1, 1), (-1, 0), (-1, -1), (0, -1), (1, -1)] {
+    length = size + rng.below(2 * size)
+    if x * y == 0 or rng.below(3) > 0 {
+      rim.push(Spot { x: hub.x + x * length, y: hub.y + y * length })
+    }
+  }
+
+  if rng.below(2) == 0 { rim.reverse() }
+  Shape { hub, rim }
+}
+
+fn random_days(edit rng: Rng) -> (Int, Int) {
+  (one, other) = (rng.below(day_count), rng.below(day_count))
+  (min(one, other), max(one, other))
+}
+
+// Features are small and often share a shape, so that ties are common.
+fn random_world(seed: Int) -> World {
+  var rng = random.new(seed)
+  plots = List.filled_by(3, i => random_shape(edit rng, 6 + 12 * i, 7))
+  permits = List.filled_by(rng.below(7), _ => {
+    (first, last) = random_days(edit rng)
+    Permit { shape: plots[rng.below(3)], first, last }
+  })
+
+  nests = List.filled_by(2, _ => random_shape(edit rng, 18, 3))
+  patches = List.filled_by(rng.below(4), _ => nests[rng.below(2)])
+  streams = List.filled_by(rng.below(3), _ => Stream {
+    course: List.filled_by(2 + rng.below(3), _ => random_spot(edit rng, 40)),
+    buffer: rng.below(6),
+  })
+
+  origin = random_spot(edit rng, if rng.below(2) == 0 { 100 } else { 999_999_900 })
+  (first, last) = random_days(edit rng)
+  World { permits, patches, streams, origin, radius: rng.below(6), first, last }
+}
+
+// Returns the reply, once it has been compared with the model's, and with every spot and day.
+fn checked_reply(world: World) -> Text {
+  reply = protocol.reply_to(map_file.parse(world.map_text()), world.request()) else "no reply"
+  expect reply == world.expected_reply()
+  if reply.starts_with("uncertain") { return reply }
+  for x in -world.radius..=world.radius {
+    for y in -world.radius..=world.radius {
+      if x * x + y * y > world.radius * world.radius { continue }
+      for day in world.first..=world.last {
+        expect world.allows(Spot { x, y }, day) == reply.starts_with("permitted")
+      }
+    }
+  }
+
+  reply
+}
+
+test "a reply is the model's" (seed: Int) { _ = checked_reply(random_world(seed)) }
+
+test "a few thousand worlds give each reason with each feature that it can have" {
+  var seen = Set<Text>()
+  for seed in 0..3000 {
+    reply = checked_reply(random_world(seed))
+    seen.add(reply.cut_text(" side=").0.words().list()[2..].join(" ").trim_prefix("reason="))
+  }
+
+  expect seen.keys().sorted() == [
+    "clear feature=patch",
+    "clear feature=permit",
+    "clear feature=stream",
+    "near_edge feature=patch",
+    "near_edge feature=permit",
+    "near_edge feature=stream",
+    "no_permit",
+    "no_permit feature=permit",
+    "partial_dates feature=permit",
+    "protected feature=patch",
+    "protected feature=stream",
+    "wrong_dates feature=permit",
+  ]
+}
