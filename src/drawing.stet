@@ -96,7 +96,7 @@ fn borders_agree(laps: Map<Edge, Int>) -> Bool {
 
     // A way in to a hole, or across to an island, has the same region on both sides.
     if regions.get(piece.back()) == region { continue }
-    if count.abs() != 1 or directions.get_or_insert(region, count) != count { return false }
+    if count is not (1 | -1) or directions.get_or_insert(region, count) != count { return false }
   }
 
   not directions.is_empty()
