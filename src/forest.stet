@@ -12,6 +12,9 @@ pub const all_time = Period { first: -719_528, last: 2_932_896 }
 pub spec fn Period.has(self, day: Int) -> Bool { @first <= day <= @last }
 
 pub fn Period.overlaps(self, other: Period) -> Bool {
+  claim result == any day in @first..=@last { other.has(day) }
+
+  prove if @first <= other.last and other.first <= @last { other.has(max(@first, other.first)) }
   @first <= other.last and other.first <= @last
 }
 

@@ -1,7 +1,7 @@
 // Decides whether a stump was cut where and when that was allowed. It first measures each feature
 // from the stump's reported position, and then holds the error radius against those depths.
 
-part proofs/rules
+part proofs/choice, proofs/rules
 
 import ./forest { Forest, Period, all_time }
 import ./geometry { Depth, Length, Point }
@@ -64,11 +64,27 @@ fn best_permit(permits: [PermitReading], period: Period) -> PermitReading? {
     }
   }
 
+  claim if result is some(best) {
+    is_top_permit(permits, period.first, period.last, best.reading)
+  }
+
   var best: PermitReading? = none
-  for permit in permits {
+  spec var chosen = 0
+  for i, permit in permits {
+    invariant match best {
+      some(found) => 0 <= chosen < i
+        and permits[chosen] == found
+        and found.period.overlaps(period)
+        and every j in 0..i {
+          if permits[j].period.overlaps(period) { is_named_before(permits, chosen, j) }
+        }
+      none => every j in 0..i { not permits[j].period.overlaps(period) }
+    }
+
     if not permit.period.overlaps(period) { continue }
     if best is some(rival) and not permit.outranks(rival) { continue }
     best = permit
+    spec chosen = i
   }
 
   best
@@ -84,8 +100,16 @@ fn weakest_cover(permits: [PermitReading], period: Period) -> Reading? {
     is_held_throughout(permits, radius, period) == (result is some(cover) and cover.depth > radius)
   }
 
+  claim every radius: Length {
+    is_reached_throughout(permits, radius, period)
+      == (result is some(cover) and cover.depth >= -radius)
+  }
+
+  claim if result is some(cover) { is_weakest_cover(permits, period, cover) }
+
   var cover = try best_permit(permits, Period { first: period.first, last: period.first })
   var weakest = cover.reading
+  spec var worst = period.first
 
   // No day can be worse than `cover` while that's in force, so skip to the day after it ends.
   while cover.period.last < period.last {
@@ -95,10 +119,15 @@ fn weakest_cover(permits: [PermitReading], period: Period) -> Reading? {
     }
 
     invariant any day in period.first..=period.last { not is_held_on(permits, weakest.depth, day) }
+    invariant period.first <= worst <= period.last and is_top_permit(permits, worst, worst, weakest)
+    invariant every day in period.first..worst { is_held_on(permits, weakest.depth, day) }
 
     day = cover.period.last + 1
     cover = try best_permit(permits, Period { first: day, last: day })
-    if cover.reading.depth < weakest.depth { weakest = cover.reading }
+    if cover.reading.depth < weakest.depth {
+      weakest = cover.reading
+      spec worst = day
+    }
   }
 
   weakest
@@ -118,6 +147,11 @@ fn without_permit(permits: [PermitReading], best: Reading?, radius: Length) -> A
 fn decide_by_permits(permits: [PermitReading], radius: Length, period: Period) -> Answer {
   claim (result.reason.verdict is :permitted) == is_held_throughout(permits, radius, period)
   claim (result.reason.verdict is :prohibited) == is_missed_throughout(permits, radius, period)
+  claim result.reason == reason_by_permits(permits, radius, period)
+  claim match result.feature {
+    some(reading) => is_right_permit(permits, period, result.reason, reading)
+    none => permits.is_empty()
+  }
 
   best = best_permit(permits, period)?.reading
   if not (best is some(reading) and not reading.misses(radius)) {
@@ -131,13 +165,10 @@ fn decide_by_permits(permits: [PermitReading], radius: Length, period: Period) -
   }
 }
 
-// `protection` is the patch or the strip that the stump is deepest in or nearest.
-fn decide(
-  permits: [PermitReading],
-  protection: Reading?,
-  radius: Length,
-  period: Period,
-) -> Answer {
+fn decide(permits: [PermitReading], areas: [Reading], radius: Length, period: Period) -> Answer {
+  claim is_right_answer(permits, areas, radius, period, result)
+
+  protection = areas.max_by(area => area.depth)
   if protection is some(area) and area.holds(radius) {
     return Answer { reason: :protected, feature: area }
   }
@@ -157,7 +188,17 @@ fn decide(
   by_permits
 }
 
+spec fn Reading.is_of(self, kind: Kind, name: Str, depth: Int) -> Bool {
+  @kind == kind and @name == name and @depth == depth
+}
+
 fn measure_permits(forest: Forest, center: Point) -> List<PermitReading> {
+  claim result.size == forest.permits.size
+  claim every i, permit in forest.permits {
+    result[i].period == permit.period
+      and result[i].reading.is_of(:permit, permit.name, permit.outline.depth(center))
+  }
+
   forest.permits.map(permit => PermitReading {
     reading: Reading { kind: :permit, name: permit.name, depth: permit.outline.depth(center) },
     period: permit.period,
@@ -165,6 +206,15 @@ fn measure_permits(forest: Forest, center: Point) -> List<PermitReading> {
 }
 
 fn measure_protected(forest: Forest, center: Point) -> List<Reading> {
+  claim result.size == forest.patches.size + forest.streams.size
+  claim every i, patch in forest.patches {
+    result[i].is_of(:patch, patch.name, patch.outline.depth(center))
+  }
+
+  claim every i, stream in forest.streams {
+    result[forest.patches.size + i].is_of(:stream, stream.name, stream.strip.depth(center))
+  }
+
   patches = forest.patches.map(patch => Reading {
     kind: :patch,
     name: patch.name,
@@ -226,7 +276,14 @@ pub fn judge(forest: Forest, stump: Stump) -> Answer {
     none => forest.permits.is_empty()
   }
 
-  protected = measure_protected(forest, stump.center)
-  protection = protected.max_by(area => area.depth)
-  decide(measure_permits(forest, stump.center), protection, stump.radius, stump.period)
+  claim is_right_answer(
+    measure_permits(forest, stump.center),
+    measure_protected(forest, stump.center),
+    stump.radius,
+    stump.period,
+    result,
+  )
+
+  areas = measure_protected(forest, stump.center)
+  decide(measure_permits(forest, stump.center), areas, stump.radius, stump.period)
 }
