@@ -1,5 +1,7 @@
 // Turns a datagram into its reply. Each is one line of text, and README.md describes them.
 
+part proofs/wire
+
 import time { Date }
 import ./forest { Forest, Period }
 import ./geometry { Coordinate, Length, Meters, Point }
@@ -28,6 +30,10 @@ fn parse_tag(word: [u8]) -> Str? {
 }
 
 fn parse_stump(words: [[u8]]) -> Stump fails Refusal {
+  claim succeeds == (fault_in(words) is none)
+  claim if succeeds { spells(words, result) }
+  claim if fails refusal { fault_in(words) == refusal }
+
   [easting, northing, error_radius, first_day, last_day] = words else fail :bad_fields
   x = parse_coordinate(easting) else fail :bad_position
   y = parse_coordinate(northing) else fail :bad_position
@@ -57,6 +63,29 @@ fn answer_line(tag: Str, answer: Answer) -> Text {
 // Only a datagram that begins with the word `check` gets a reply. No reply begins that way, so two
 // servers can't be set answering each other forever.
 pub fn reply_to(forest: Forest, datagram: [u8]) -> Text? {
+  spec sent = datagram.word_list()
+  claim (result is not none) == is_check(sent)
+
+  // A request that says a stump exactly gets the verdict on that stump, under its own tag.
+  claim every stump: Stump {
+    if is_check(sent) and sent.size > 1 and is_tag(sent[1]) and spells(sent[2..], stump) {
+      result is some(reply) and reply.bytes == answer_text(sent[1], verdict.judge(forest, stump))
+    }
+  }
+
+  // Rule 6: any other gets an error, and so no verdict.
+  claim if result is some(reply) {
+    if sent.size < 2 {
+      reply.bytes == error_text("?", :bad_fields)
+    } else if not is_tag(sent[1]) {
+      reply.bytes == error_text("?", :bad_tag)
+    } else if fault_in(sent[2..]) is some(fault) {
+      reply.bytes == error_text(sent[1], fault)
+    } else {
+      any stump: Stump { spells(sent[2..], stump) }
+    }
+  }
+
   words = datagram.words().list()
   if (try words.first()) != "check" { return none }
   tag_word = words.get(1) else return refusal_line("?", :bad_fields)

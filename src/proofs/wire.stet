@@ -1,0 +1,71 @@
+// README.md's protocol, as terms for the claims on `reply_to`. Its limits and its words are written
+// out again here, so that a slip in the code's can't change both.
+part of protocol
+
+// std proves that `read` rounds nothing.
+spec fn centimeters_in(word: [u8]) -> Int? { (try Meters.read(try word.utf8())).units }
+
+spec fn day_in(word: [u8]) -> Int? { time.epoch_day(try time.parsed_date(word)) }
+
+spec fn is_tag(word: [u8]) -> Bool {
+  1 <= word.size <= 64 and every byte in word { 33 <= byte <= 126 }
+}
+
+spec fn is_check(words: [[u8]]) -> Bool { words.size > 0 and words[0] == "check" }
+
+// The words after the tag say exactly this stump, and nothing more.
+spec fn spells(fields: [[u8]], stump: Stump) -> Bool {
+  fields.size == 5
+    and centimeters_in(fields[0]) == stump.center.x
+    and centimeters_in(fields[1]) == stump.center.y
+    and centimeters_in(fields[2]) == stump.radius
+    and day_in(fields[3]) == stump.period.first
+    and day_in(fields[4]) == stump.period.last
+}
+
+spec fn is_length(word: [u8], least: Int) -> Bool {
+  centimeters_in(word) is some(length) and least <= length <= 1_000_000_000
+}
+
+// The first thing that's wrong with the words after the tag.
+spec fn fault_in(fields: [[u8]]) -> Refusal? {
+  if fields.size != 5 { return :bad_fields }
+  if not is_length(fields[0], -1_000_000_000) or not is_length(fields[1], -1_000_000_000) {
+    return :bad_position
+  }
+
+  if not is_length(fields[2], 0) { return :bad_radius }
+  first = day_in(fields[3]) else return :bad_date
+  last = day_in(fields[4]) else return :bad_date
+  if last < first { :backward_period } else { none }
+}
+
+spec fn error_text(tag: [u8], refusal: Refusal) -> [u8] {
+  "error " + tag + " reason=" + refusal.name + " message=" + refusal.message + "\n"
+}
+
+spec fn side_text(depth: Int) -> [u8] {
+  if depth == 0 { "edge" } else if depth < 0 { "outside" } else { "inside" }
+}
+
+spec fn feature_text(feature: Reading?) -> [u8] {
+  reading = feature else return []
+  " feature="
+    + reading.kind.name
+    + " side="
+    + side_text(reading.depth)
+    + " distance="
+    + fixed_point_text(max(reading.depth, -reading.depth), 2)
+    + " name="
+    + reading.name
+}
+
+spec fn answer_text(tag: [u8], answer: Answer) -> [u8] {
+  answer.reason.verdict.name
+    + " "
+    + tag
+    + " reason="
+    + answer.reason.name
+    + feature_text(answer.feature)
+    + "\n"
+}
