@@ -1,5 +1,7 @@
 // Reads the JSON file that describes a forest. README.md gives its form.
 
+part proofs/map_text
+
 import json { Json }
 import time { Date }
 import ./drawing
@@ -59,6 +61,8 @@ fn StreamEntry.stream(self) -> Stream {
 }
 
 fn MapFile.forest(self) -> Forest {
+  claim @describes(result)
+
   Forest {
     permits: @permits.map(entry => entry.permit()),
     patches: @patches.map(entry => entry.patch()),
@@ -67,4 +71,22 @@ fn MapFile.forest(self) -> Forest {
 }
 
 // An unknown field is refused, since skipping one such as "revoked" could change a verdict.
-pub fn parse(source: [u8]) -> Forest { json.decode_strict<MapFile>(source).forest() }
+pub fn parse(source: [u8]) -> Forest {
+  spec text = json.unmarked(source)
+
+  // Rule 6: it returns only what the text says. It also accepts any text that is a valid map.
+  claim if succeeds {
+    any file: MapFile { json.means_strictly(text, file) and file.describes(result) }
+  }
+
+  claim every file: MapFile {
+    if is_utf8(text) and json.means_strictly(text, file) { succeeds and file.describes(result) }
+  }
+
+  claim if succeeds {
+    (every permit in result.permits { drawing.is_unambiguous(permit.outline.corners) })
+      and (every patch in result.patches { drawing.is_unambiguous(patch.outline.corners) })
+  }
+
+  json.decode_strict<MapFile>(source).forest()
+}
