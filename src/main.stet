@@ -19,9 +19,26 @@ data Options is cli.Cli {
   map: cli.File,        // the JSON file that describes the forest
 }
 
+// Nothing is sent but the replies of `handle_datagram`.
+claim never uses Udp except [net.listen_udp, next_datagram, handle_datagram]
+
+// Every answer comes from the file that --map names, as `map_file.parse` read it.
+claim before handle_datagram(_, forest, _) {
+  any cli.read<Options>(_, _, _, _, _) returned options {
+    any io.read(path, _) returned source {
+      path == options.map.path() and map_file.parse(source) returns parsed and parsed == forest
+    }
+  }
+}
+
 data Datagram { sender: net.Peer, bytes: List<u8> }
 
 fn next_datagram(socket: net.Socket) -> tasks.Next<Datagram> {
+  claim before Udp.receive(_, into, max_bytes) { into.is_empty() and max_bytes == 512 }
+  claim if result is :ok(datagram) {
+    last Udp.receive returned :ok(_, sender) and datagram.sender == sender
+  }
+
   var bytes = List<u8>()
   match Udp.receive(socket, edit bytes, protocol.max_request_size) {
     :ok(_, sender) => :ok(Datagram { sender, bytes })
@@ -31,6 +48,16 @@ fn next_datagram(socket: net.Socket) -> tasks.Next<Datagram> {
 }
 
 fn handle_datagram(socket: net.Socket, forest: Forest, datagram: Datagram) {
+  // The sender gets the reply to its own datagram, once, if there is one.
+  claim before Udp.reply(_, to, bytes) {
+    to == datagram.sender
+      and protocol.reply_to(forest, datagram.bytes) is some(reply)
+      and bytes == reply.bytes
+  }
+
+  claim Udp.reply.calls.size
+    == if protocol.reply_to(forest, datagram.bytes) is none { 0 } else { 1 }
+
   reply = protocol.reply_to(forest, datagram.bytes) else return
 
   // A reply that can't be sent is like one that's lost on the way: the handheld asks again.
@@ -39,6 +66,10 @@ fn handle_datagram(socket: net.Socket, forest: Forest, datagram: Datagram) {
 
 // Returns true if it was canceled, and false if the socket failed.
 fn serve(socket: net.Socket, forest: Forest) -> Bool {
+  claim before handle_datagram(_, _, datagram) {
+    any next_datagram(_) returned next { next == :ok(datagram) }
+  }
+
   tasks.workers<Datagram>(
     limits: tasks.request_limits,
     () => next_datagram(socket),
