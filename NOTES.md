@@ -29,7 +29,8 @@
 
 ## Other rules that a user would notice
 - A circle that just touches an edge counts as crossing it, even with a radius of 0.
-- A number with more than two decimals is refused, in a request or a map. It's never rounded.
+- A number that's finer than a centimeter is refused, in a request or a map. It's never rounded. Any
+  exact spelling is read, such as `8.500` or `1.5e3`, and in a map it may be in quotes.
 - A datagram gets no reply if it's over 512 bytes, or its first word isn't `check`.
 - An error has the tag `?` if the request's tag was missing or bad.
 - If the map has no permits, a `no_permit` answer ends after its reason.
@@ -45,5 +46,5 @@
   and an island the same way as the rest. A line that's traced out and back still counts as an edge.
 - A map is refused if an outline crosses itself, has a hole or an island that runs the wrong way,
   encloses nothing, or closes off any ground with a line that it traces twice.
-- A map is refused if it has an unknown field. A name is 1 to 200 bytes of printable text, and
-  needn't be unique, since a stream may be mapped in several reaches.
+- A map is refused if it has an unknown or a repeated field. A name is 1 to 200 bytes of printable
+  text, and needn't be unique, since a stream may be mapped in several reaches.

@@ -51,6 +51,12 @@ test "stray, oversized and bad datagrams don't stop the server" {
   })
 }
 
+test "the last byte of the longest datagram is read" {
+  with_server(() => {
+    expect ask("handheld", request("s1").trim().pad_start(512)) == answer("s1")
+  })
+}
+
 test "handhelds that ask at once each get their own answer" {
   with_server(() => {
     replies = simulate(only: [], () => tasks.map_index(3, i => ask("h{i}", request("s{i}"))))

@@ -26,6 +26,23 @@ test "patches and streams are read exactly" {
   expect parse(sample).streams == [Stream { name: "creek", strip: Strip { course, buffer: 750 } }]
 }
 
+test "a number may be spelled in any exact way, and is never rounded or guessed" {
+  expect parse(sample.replace("7.5", each("7.500", "75e-1", `"7.5"`))) == parse(sample)
+
+  doubtful = each("7.5000000000000000000001", "75e-3", "null", `7.5, "buffer": 0`)
+  expect complaint("7.5", doubtful).contains("streams[0].buffer")
+}
+
+test "a map that's cut short, or has more after it, is refused" {
+  for size in 0..sample.size { expect parse(sample.bytes[..size]) fails json.Error { .. } }
+  expect parse("{sample}\n{sample}") fails json.Error { .. }
+}
+
+test "no feature's name can break a reply's line" {
+  name = each(`"Björk 7"`, `"nest"`, `"creek"`)
+  expect complaint(name, each(`"a\nb"`, `"a\rb"`, `"a\u2028b"`, `""`)).contains(".name")
+}
+
 test "a bad stream is refused, with its place in the file" {
   expect complaint("7.5", "-0.01").contains("streams[0].buffer")
   expect complaint("[3, 4], ", "").contains("streams[0].course")

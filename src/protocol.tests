@@ -15,6 +15,16 @@ test "a request is read exactly" {
   }
 }
 
+test parse_centimeters {
+  "1.500"                    => 150
+  "1.5e3"                    => 150_000
+  "+.5"                      => 50
+  "1e-3"                     => none
+  "1.0000000000000000000001" => none
+  "1,5"                      => none
+  "."                        => none
+}
+
 test refusal_of {
   "check"                                   => "error ? reason=bad_fields"
   "check é 0 0 0 2026-01-01 2026-01-01"     => "error ? reason=bad_tag"

@@ -19,14 +19,25 @@ def ring(east, north, radius, count):
     ]
 
 
+def with_hole(outline, hole):
+    return outline + [outline[0], hole[0]] + hole[::-1]
+
+
 def large_map():
-    """Returns 5,000 cutting areas a kilometer apart. A stream runs between each two rows."""
+    """Returns 5,000 cutting areas a kilometer apart. A stream runs between each two rows.
+
+    Each permit has a hole near its east side, so each needs the full check of its outline.
+    """
     centers = [(EAST + 1000 * x, NORTH + 1000 * y) for y in range(50) for x in range(100)]
     term = {"first_day": "2026-01-01", "last_day": "2026-12-31"}
     return {
         "permits": [
-            {"name": f"P{i}", **term, "outline": ring(*center, 400, 160)}
-            for i, center in enumerate(centers)
+            {
+                "name": f"P{i}",
+                **term,
+                "outline": with_hole(ring(x, y, 400, 160), ring(x + 300, y, 20, 4)),
+            }
+            for i, (x, y) in enumerate(centers)
         ],
         "patches": [
             {"name": f"N{i}", "outline": ring(*center, 50, 20)} for i, center in enumerate(centers)
@@ -60,6 +71,11 @@ CASES = [
         "protected feature=stream side=inside distance=20.00 name=S7",
     ),
     (
+        "500300 5400000 10 2026-06-01 2026-06-30",
+        "prohibited",
+        "no_permit feature=permit side=outside distance=14.15 name=P0",
+    ),
+    (
         "10000000 5400000 10 2026-06-01 2026-06-30",
         "prohibited",
         "no_permit feature=permit side=outside distance=9400600.00 name=P99",
@@ -86,6 +102,17 @@ def ask_all_at_once(port):
     return len(waiting)
 
 
+def send_oversized(port):
+    """A real socket can cut a datagram short. Cut to 512 bytes, the first would get a verdict."""
+    with socket.socket(socket.AF_INET, socket.SOCK_DGRAM) as handheld:
+        handheld.settimeout(30)
+        handheld.connect(("127.0.0.1", port))
+        handheld.send(f"check cut {CASES[0][0]}".rjust(512).encode() + b"1")
+        handheld.send(f"check whole {CASES[0][0]}".rjust(512).encode())
+        reply = handheld.recv(1024).decode()
+    assert reply.startswith("permitted whole "), reply
+
+
 with open("forest.json", "w") as file:
     json.dump(large_map(), file)
 
@@ -101,6 +128,7 @@ try:
     count = ask_all_at_once(port)
     each_ms = (time.monotonic() - ready) / count * 1000
     print(f"started in {ready - started:.1f} s, and took {each_ms:.1f} ms for each answer")
+    send_oversized(port)
     server.terminate()
     assert server.wait(10) == 0
 finally:
