@@ -31,8 +31,8 @@ A request is one datagram of at most 512 bytes. If no reply comes, send it again
 
 - The tag is 1 to 64 printable ASCII characters. It comes back in the reply, so give each request
   its own, and a late reply can't be taken for another stump's.
-- Positions and lengths are in meters, on the map's grid, with at most two decimals. Coordinates
-  run from -10,000,000 to 10,000,000, and a radius from 0 to 10,000,000.
+- Positions and lengths are in meters, on the map's grid, and no finer than a centimeter.
+  Coordinates run from -10,000,000 to 10,000,000, and a radius from 0 to 10,000,000.
 - Days are YYYY-MM-DD, and both belong to the period.
 
 The reply is one line, in one of two forms. A name or a message runs to the end of the line.
@@ -67,29 +67,66 @@ numbers have the same limits as in a request.
 | `patches` | `name` and `outline` |
 | `streams` | `name`, a `course` of two or more points, and the `buffer` that's barred on each side |
 
+For a hole, an outline goes in to it, around it the opposite way, and back out the way it came. A map
+is refused if an outline leaves any doubt about its inside (NOTES.md has the cases).
+
 A map of a million points loads in under a second, and an answer takes about 6 ms.
 
 ## What's proved, and what's tested
 
-These are proved of the verdict for every map and stump, once those have been read. A spot is any
-position in whole centimeters. The claims are in src/proofs/rules.stet and on `judge`.
+### Proved
+
+The proofs go from the map file's text and a datagram's bytes to the reply that's handed to the
+socket. They cover the calls that finish, and take the standard library's claims as given. A spot is
+any position in whole centimeters.
+
+Of the verdict, for every map and stump (src/proofs/rules.stet, and `judge` in src/verdict.stet):
 
 - If a stump is called permitted, every spot in its circle was in a permit, and in no patch or
   strip, on every day of the period. If it's called prohibited, no spot was allowed on any day.
-- It's permitted or prohibited exactly when the table above says so. A feature holds or misses the
-  circle if the distance to its edge is more than the radius. So a patch or a strip that holds the
-  circle overrides every permit.
+- The verdict, the reason and the feature are those in the table above, and ties go as NOTES.md
+  says (src/proofs/choice.stet). A feature holds or misses the circle if the distance to its edge is
+  more than the radius. So a patch or a strip that holds the circle overrides every permit.
 - A larger radius keeps the verdict or makes it uncertain.
-- Reversing any outlines or courses changes no part of the answer.
+- Reversing any outlines or courses of a map that's been read changes no part of the answer.
 - The feature that's named is on the map, and the distance is the true one to its outline, rounded
   up to a centimeter. For a stream, it's the difference between the buffer and the distance, so
   rounded, to its course.
-- None of the program's own arithmetic overflows, and no index is out of range.
 
-The proofs take a spot to be in an outline if it's on an edge, or the edges that pass east of it
-going north and going south differ in number. That this means "inside" is only tested, against a
-version that adds up angles.
+Of reading and replying (src/protocol.stet, src/map_file.stet and src/main.stet):
 
-Also only tested: which reason and feature are chosen, reading the map and the requests, refusing an
-outline that crosses itself, writing the replies, and the network. src/model.tests compares verdicts
-with a model that tries every spot and day, and test/serve.py runs the built server on a large map.
+- A datagram that begins with `check` and spells a tag and a stump exactly gets the answer for that
+  stump, in the form above. Any other that begins with `check` gets the error for its first fault.
+  The rest get no reply.
+- A map that's accepted has exactly the features that its JSON lists, in order, with nothing
+  rounded or skipped. Any JSON that has the map's form and passes its checks is accepted.
+- Each answer comes from the file that `--map` names. A datagram that's handled gets its reply
+  once, addressed to its sender, and nothing else is sent.
+
+No index in the program's own code is out of range, and none of its arithmetic overflows, apart from
+the two counters below.
+
+### Checked at run time
+
+- As the map loads, each name, number and date is checked, and each outline is checked for doubt
+  about its inside. It's proved that no outline skips that check, but not that the check is right.
+- Two counters and two lookups in that check would panic if it had a bug, and the server wouldn't
+  start.
+
+### Only tested
+
+- **What "inside" means.** The proofs take a spot to be in an outline if it's on an edge, or the
+  edges that pass east of it going north and going south differ in number. src/inside.tests compares
+  that with a flood fill of the outline's drawing, which counts no turns. It also compares which
+  outlines are refused. It tries those of up to six corners on a grid of nine points, with edges
+  along the grid or its diagonals, and random larger ones with holes, islands and spurs.
+- That an outline is accepted or refused alike when it's reversed.
+- The map's limits on names and numbers, and so that a name can't break a reply's line.
+- The spelling of the words for verdicts, reasons and features, and the errors' messages.
+- The network: that a datagram's bytes reach the parser whole, that one over 512 bytes is dropped,
+  and that each one is handled. src/main.tests runs the server on a simulated network, and
+  test/serve.py runs the built one on a large map.
+
+Two models also check the claims' own reading of the rules. src/model.tests tries every spot and day
+among boxes. src/replies.tests does that among slanted outlines and bent streams, and compares whole
+replies, starting from the map's text and the datagram's.

@@ -1,5 +1,5 @@
-// README.md's protocol, as terms for the claims on `reply_to`. Its limits and its words are written
-// out again here, so that a slip in the code's can't change both.
+// README.md's protocol, as terms for the claims on `reply_to`. Its limits and its layout are
+// written out again here, so that a slip in the code's can't change both.
 part of protocol
 
 // std proves that `read` rounds nothing.
