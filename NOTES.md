@@ -12,7 +12,7 @@
 - **Do protected patches and streams have dates?** The spec dates only permits, so the others hold
   on every day and against every permit.
 - **Which permit is a renewal?** The map doesn't link them, and a renewal's outline may differ. So
-  of two permits at the same distance, the one that begins first is named, even if they're unrelated.
+  of two permits at the same distance, the one that begins first is named, related or not.
 - **What's inside an outline that goes over the same ground twice?** Nothing says, so the map is
   refused. A hole that's listed in the same direction as its outer ring could be a hole or an
   overlap, and either guess could permit a barred stump, in a permit or in a patch.

@@ -71,6 +71,7 @@ fn best_permit(permits: [PermitReading], period: Period) -> PermitReading? {
   var best: PermitReading? = none
   spec var chosen = 0
   for i, permit in permits {
+    // `best` is the permit at `chosen`, and it comes before all the others so far.
     invariant match best {
       some(found) => 0 <= chosen < i
         and permits[chosen] == found
@@ -119,7 +120,11 @@ fn weakest_cover(permits: [PermitReading], period: Period) -> Reading? {
     }
 
     invariant any day in period.first..=period.last { not is_held_on(permits, weakest.depth, day) }
+
+    // That day is `worst`, and it's the first such day, which settles a tie.
     invariant period.first <= worst <= period.last and is_top_permit(permits, worst, worst, weakest)
+
+    // Each day before it has a deeper permit.
     invariant every day in period.first..worst { is_held_on(permits, weakest.depth, day) }
 
     day = cover.period.last + 1

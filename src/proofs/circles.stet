@@ -41,8 +41,6 @@ proof fn near_after_step(
 proof fn scaled_step(dx: Int, dy: Int, step: Int, factor: Int) {
   require square(dx) + square(dy) <= square(step)
   claim square(factor * dx) + square(factor * dy) <= square(factor * step)
-
-  square_is_nonnegative(factor)
 }
 
 proof fn edge_near_after_step(p: Point, q: Point, step: Int, a: Point, b: Point, distance: Int) {
