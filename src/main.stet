@@ -20,7 +20,8 @@ data Options is cli.Cli {
 }
 
 // Nothing is sent but the replies of `handle_datagram`.
-claim never uses Udp except [net.listen_udp, next_datagram, handle_datagram]
+claim never uses Udp except [net.listen_udp, Udp.receive, Udp.reply]
+claim never uses Udp.reply except [handle_datagram]
 
 // Every answer comes from the file that --map names, as `map_file.parse` read it.
 claim before handle_datagram(_, forest, _) {
