@@ -29,8 +29,8 @@
 
 ## Other rules that a user would notice
 - A circle that just touches an edge counts as crossing it, even with a radius of 0.
-- A number that's finer than a centimeter is refused, in a request or a map. It's never rounded. Any
-  exact spelling is read, such as `8.500` or `1.5e3`, and in a map it may be in quotes.
+- A number that's finer than a centimeter is refused, in a request or a map. It's never rounded.
+  `8.500` and `1.5e3` are read exactly, and in a map a number may be in quotes.
 - A datagram gets no reply if it's over 512 bytes, or its first word isn't `check`.
 - An error has the tag `?` if the request's tag was missing or bad.
 - If the map has no permits, a `no_permit` answer ends after its reason.
