@@ -121,3 +121,25 @@ test "of permits that begin on the same day, the map's first is named" {
   expect in_forest(forest, 100, 10, 19) == "permitted clear b 100"
   expect in_forest(forest, 100, 40, 40) == "prohibited wrong_dates b 100"
 }
+
+// The stream runs east, and comes back `gap` farther north. It's all well inside a permit.
+fn in_meander(gap: Coordinate, x: Coordinate, y: Coordinate, radius: Length) -> Text {
+  strip = Strip { course: box(0, 0, 30_000, gap).corners, buffer: 3000 }
+  forest = Forest {
+    permits: [permit("around", 10, 19, box(-90_000, -90_000, 90_000, 90_000))],
+    streams: [Stream { name: "creek", strip }],
+  }
+
+  period = Period { first: 10, last: 19 }
+  described(judge(forest, Stump { center: Point { x, y }, radius, period }))
+}
+
+test "inside a bend, a stump is measured from the edge of the whole strip" {
+  expect in_meander(5800, 15_000, 2900, 1000) == "prohibited protected creek 5900"
+  expect in_meander(5800, 15_000, 2900, 5900) == "uncertain near_edge creek 5900"
+  expect in_meander(6000, 15_000, 3000, 1000) == "prohibited protected creek 6000"
+  expect in_meander(30_000, 29_000, 1000, 2500) == "prohibited protected creek 2829"
+
+  // Here a sliver between the two sides is allowed.
+  expect in_meander(6002, 15_000, 2900, 1000) == "uncertain near_edge creek 100"
+}
