@@ -81,6 +81,12 @@ pub spec fn is_within(spot: Point, center: Point, radius: Int) -> Bool {
   radius >= 0 and square(spot.x - center.x) + square(spot.y - center.y) <= square(radius)
 }
 
+pub spec fn Strip.has_circle(self, center: Point, radius: Int) -> Bool {
+  every spot: Point {
+    if is_within(spot, center, radius) { @has(spot) }
+  }
+}
+
 fn squared_length(a: Point, b: Point) -> Int {
   claim result >= 0
 
@@ -170,6 +176,9 @@ pub fn Outline.depth(self, p: Point) -> Depth {
 // Where a strip overlaps itself, as inside a tight bend, its edge may be farther than this says.
 pub fn Strip.depth(self, p: Point) -> Depth {
   claim never panics
+
+  // Inside, it's the radius of the largest circle that has no spot outside the strip.
+  claim every radius: Length { (radius <= result) == @has_circle(p, radius) }
 
   @buffer - root_rounded_up(squared_distance_to_path(p, @course))
 }

@@ -70,7 +70,39 @@ test "depths agree with plain versions" (pairs: Corners, x: Small, y: Small) {
   to_outline = distances.min() else panic("there are edges")
   expected = if angle.abs() > pi { to_outline } else { -to_outline }
   expect F64(Outline { corners }.depth(p)) == expected
+}
 
-  to_course = distances[..distances.size - 1].min() else panic("there are edges")
-  expect F64(Strip { course: corners, buffer: 7 }.depth(p)) == 7.0 - to_course
+fn plain_distance_to_course(p: Point, course: [Point]) -> F64 {
+  distances = List.filled_by(course.size - 1, i => plain_distance(p, course[i], course[i + 1]))
+  ((distances.min() else panic("there are edges")) - 1e-9).ceil()
+}
+
+// Tries every spot, and stops just short of the nearest that's outside the strip.
+fn plain_way_out(p: Point, strip: Strip) -> F64 {
+  var least = F64.infinity()
+  for x in -40..=40 {
+    for y in -40..=40 {
+      distance = F64(x - p.x).hypot(F64(y - p.y))
+      if distance >= least { continue }
+      if plain_distance_to_course(Point { x, y }, strip.course) > F64(strip.buffer) {
+        least = distance
+      }
+    }
+  }
+
+  (least - 1e-9).floor()
+}
+
+type Buffer = Int where 0 <= it <= 19
+
+test "a strip's depth is the distance to its edge" (
+  pairs: Corners,
+  x: Small,
+  y: Small,
+  buffer: Buffer,
+) {
+  strip = Strip { course: pairs.map(((east, north)) => Point { x: east, y: north }), buffer }
+  p = Point { x, y }
+  way_in = plain_distance_to_course(p, strip.course) - F64(buffer)
+  expect F64(strip.depth(p)) == if way_in > 0.0 { -way_in } else { plain_way_out(p, strip) }
 }

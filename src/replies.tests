@@ -59,10 +59,30 @@ fn Shape.depth(self) -> Int {
   if @has(stump) { distance } else { -distance }
 }
 
+fn Stream.has(self, p: Spot) -> Bool { distance_to_line(p, @course) <= @buffer }
+
+fn spots_within(radius: Int) -> List<Spot> {
+  var spots = List<Spot>()
+  for x in -radius..=radius {
+    for y in -radius..=radius {
+      if x * x + y * y <= radius * radius { spots.push(Spot { x, y }) }
+    }
+  }
+
+  spots
+}
+
+fn Stream.depth(self) -> Int {
+  if not @has(stump) { return @buffer - distance_to_line(stump, @course) }
+  var radius = 0
+  while spots_within(radius + 1).all(spot => @has(spot)) { radius += 1 }
+  radius
+}
+
 fn World.allows(self, p: Spot, day: Int) -> Bool {
   @permits.any(permit => permit.first <= day <= permit.last and permit.shape.has(p))
     and not @patches.any(patch => patch.has(p))
-    and not @streams.any(stream => distance_to_line(p, stream.course) <= stream.buffer)
+    and not @streams.any(stream => stream.has(p))
 }
 
 // `begins` is a permit's first day, and `number` is the feature's place in its list.
@@ -91,8 +111,7 @@ fn World.ranked_areas(self) -> List<Feature> {
   }
 
   for number, stream in @streams {
-    depth = stream.buffer - distance_to_line(stump, stream.course)
-    found.push(Feature { kind: "stream", number, depth })
+    found.push(Feature { kind: "stream", number, depth: stream.depth() })
   }
 
   found.sorted_by(area => (-area.depth, area.kind == "stream", area.number))
@@ -222,12 +241,9 @@ fn checked_reply(world: World) -> Text {
   reply = protocol.reply_to(map_file.parse(world.map_text()), world.request()) else "no reply"
   expect reply == world.expected_reply()
   if reply.starts_with("uncertain") { return reply }
-  for x in -world.radius..=world.radius {
-    for y in -world.radius..=world.radius {
-      if x * x + y * y > world.radius * world.radius { continue }
-      for day in world.first..=world.last {
-        expect world.allows(Spot { x, y }, day) == reply.starts_with("permitted")
-      }
+  for spot in spots_within(world.radius) {
+    for day in world.first..=world.last {
+      expect world.allows(spot, day) == reply.starts_with("permitted")
     }
   }
 

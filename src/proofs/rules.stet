@@ -39,6 +39,13 @@ spec fn settles(depth: Int, radius: Int, is_inside: Bool) -> Bool {
   if is_inside { depth >= -radius } else { depth <= radius }
 }
 
+// Rule 3, for a strip that covers the circle with room to spare, however its stream bends.
+pub proof fn strip_overrides_permits(forest: Forest, stump: Stump, wider: Length) {
+  require wider > stump.radius
+  require any stream in forest.streams { stream.strip.has_circle(stump.center, wider) }
+  claim judge(forest, stump).reason is :protected
+}
+
 // Rule 4. Nor does a larger radius turn one certain verdict into the other.
 pub proof fn larger_radius_adds_only_doubt(forest: Forest, stump: Stump, radius: Length) {
   require radius >= stump.radius
