@@ -39,8 +39,9 @@
 - Of features at the same distance, a patch is named before a stream, and both before a permit.
   A permit is named before its renewal, which is any permit that begins later. Otherwise the map's
   order decides.
-- A strip is round at the ends of its course. Inside one, the distance is the buffer less the
-  distance to the course, which in a tight bend can be less than the way out.
+- A strip is round at the ends of its course. Inside one, the distance is the radius of the largest
+  circle that has no whole-centimeter position outside the strip. So it passes over a gap that's too
+  narrow to have one, and over ground beyond the limits of the coordinates.
 - An outline may run either way, and may repeat a point. It may touch itself, and go in to a hole or
   out to an island and come back the same way. A hole runs the opposite way to the ring around it,
   and an island the same way as the rest. A line that's traced out and back still counts as an edge.

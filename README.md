@@ -70,7 +70,9 @@ numbers have the same limits as in a request.
 For a hole, an outline goes in to it, around it the opposite way, and back out the way it came. A map
 is refused if an outline leaves any doubt about its inside (NOTES.md has the cases).
 
-A map of a million points loads in under a second, and an answer takes about 6 ms.
+A map of a million points loads in under a second, and an answer takes about 6 ms. A stump
+inside a strip needs a search as well, which takes longer for a wider strip or a denser course: up to
+about 30 ms for a meander with a 100 m buffer and a point every meter.
 
 ## What's proved, and what's tested
 
@@ -90,8 +92,8 @@ Of the verdict, for every map and stump (src/proofs/rules.stet, and `judge` in s
 - A larger radius keeps the verdict or makes it uncertain.
 - Reversing any outlines or courses of a map that's been read changes no part of the answer.
 - The feature that's named is on the map, and the distance is the true one to its outline, rounded
-  up to a centimeter. For a stream, it's the difference between the buffer and the distance, so
-  rounded, to its course.
+  up to a centimeter. Outside a stream's strip, it's the distance to the course, so rounded, less
+  the buffer. Inside, it's the radius of the largest circle whose spots are all in the strip.
 
 Of reading and replying (src/protocol.stet, src/map_file.stet and src/main.stet):
 

@@ -4,24 +4,21 @@
 // between two regions to have the inside on just one side. The winding count says the same if the
 // outline runs along each such line once, and always has the inside on the same hand.
 
-import ./geometry { Point, leftward, max_coordinate }
+import ./geometry { Edge, Point, leftward, max_coordinate }
 
-data Edge { from: Point, to: Point }
+fn west(edge: Edge) -> Int { min(edge.from.x, edge.to.x) }
 
-fn Edge.west(self) -> Int { min(@from.x, @to.x) }
-
-fn Edge.east(self) -> Int { max(@from.x, @to.x) }
-
-fn Edge.back(self) -> Edge { Edge { from: @to, to: @from } }
+fn east(edge: Edge) -> Int { max(edge.from.x, edge.to.x) }
 
 // Orders points from west to east and then from south to north, and so along any straight line.
 fn rank(p: Point) -> Int { p.x * (2 * max_coordinate + 1) + p.y }
 
-fn Edge.is_rising(self) -> Bool { rank(@from) < rank(@to) }
+fn is_rising(edge: Edge) -> Bool { rank(edge.from) < rank(edge.to) }
 
-// Whether the ends of `other` are on opposite sides of this edge's line, with neither on it.
-fn Edge.splits(self, other: Edge) -> Bool {
-  leftward(other.from, @from, @to).sign() * leftward(other.to, @from, @to).sign() < 0
+// Whether the ends of `other` are on opposite sides of the line of `edge`, with neither on it.
+fn splits(edge: Edge, other: Edge) -> Bool {
+  leftward(other.from, edge.from, edge.to).sign() * leftward(other.to, edge.from, edge.to).sign()
+    < 0
 }
 
 // A corner that's repeated at once makes no edge.
@@ -35,11 +32,11 @@ fn edges_of(corners: [Point]) -> List<Edge> {
 // Whether two edges cross between their ends.
 fn crosses_itself(corners: [Point]) -> Bool {
   var edges = edges_of(corners)
-  edges.sort_by_int(edge => edge.west())
+  edges.sort_by_int(west)
   for i, edge in edges {
     for other in edges[i + 1..] {
-      if other.west() >= edge.east() { break }
-      if edge.splits(other) and other.splits(edge) { return true }
+      if west(other) >= east(edge) { break }
+      if splits(edge, other) and splits(other, edge) { return true }
     }
   }
 
@@ -48,12 +45,12 @@ fn crosses_itself(corners: [Point]) -> Bool {
 
 // Cuts the edge at each corner that's on it, and visits the pieces, which run the way that it does.
 // `corners` is in order of rank, with no repeats.
-fn Edge.each_piece(self, corners: [Point], visit: fn(Edge)) {
-  rising = if @is_rising() { self } else { @back() }
+fn each_piece(edge: Edge, corners: [Point], visit: fn(Edge)) {
+  rising = if is_rising(edge) { edge } else { edge.back() }
   var from = rising.from
   for to in corners[corners.partition_point(corner => rank(corner) <= rank(from))..] {
-    if leftward(to, @from, @to) != 0 { continue }
-    visit(if @is_rising() { Edge { from, to } } else { Edge { from: to, to: from } })
+    if leftward(to, edge.from, edge.to) != 0 { continue }
+    visit(if is_rising(edge) { Edge { from, to } } else { Edge { from: to, to: from } })
     if to == rising.to { return }
     from = to
   }
@@ -61,7 +58,7 @@ fn Edge.each_piece(self, corners: [Point], visit: fn(Edge)) {
 
 // Orders the pieces that leave one corner counterclockwise.
 fn turns_before(one: Edge, other: Edge) -> Bool {
-  if one.is_rising() != other.is_rising() { return one.is_rising() }
+  if is_rising(one) != is_rising(other) { return is_rising(one) }
   leftward(other.to, one.from, one.to) > 0
 }
 
@@ -113,14 +110,14 @@ pub fn is_unambiguous(outline: [Point]) -> Bool {
   // Most outlines never touch themselves, and those need no more work.
   var is_cut = false
   for edge in edges {
-    edge.each_piece(corners, piece => if piece != edge { is_cut = true })
+    each_piece(edge, corners, piece => if piece != edge { is_cut = true })
   }
 
   if corners.size == edges.size and not is_cut { return corners.size >= 3 }
 
   var laps = Map<Edge, Int>()
   for edge in edges {
-    edge.each_piece(corners, piece => {
+    each_piece(edge, corners, piece => {
       laps.get_or_insert(piece, 0) += 1
       laps.get_or_insert(piece.back(), 0) -= 1
     })

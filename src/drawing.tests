@@ -23,7 +23,7 @@ test "the sweep finds a crossing if trying every pair of edges does" (pairs: Cor
     to: corners[(i + 1) % corners.size],
   })
 
-  expect crosses_itself(corners) == edges.any(a => edges.any(b => a.splits(b) and b.splits(a)))
+  expect crosses_itself(corners) == edges.any(a => edges.any(b => splits(a, b) and splits(b, a)))
   expect crosses_itself(corners) == crosses_itself(corners.reversed())
 }
 

@@ -1,7 +1,7 @@
 // Flat geometry in whole centimeters. The arithmetic is exact, so no answer depends on the order or
 // the direction of a line's points.
 
-part proofs/distances, proofs/circles, proofs/reversal
+part coverage, proofs/distances, proofs/circles, proofs/reversal, proofs/tiles
 
 // 10,000 km, which is as far as a UTM northing goes. It also keeps a squared distance in an Int.
 pub const max_coordinate = 1_000_000_000
@@ -20,6 +20,10 @@ pub type Depth = Int where -max_distance <= it <= max_distance
 pub type Meters = Decimal(2)
 
 pub data Point { x: Coordinate, y: Coordinate }
+
+pub data Edge { from: Point, to: Point }
+
+pub fn Edge.back(self) -> Edge { Edge { from: @to, to: @from } }
 
 // The last corner is joined to the first.
 pub data Outline { corners: List<Point> } where corners.size >= 3
@@ -173,12 +177,20 @@ pub fn Outline.depth(self, p: Point) -> Depth {
   if @winding(p) != 0 { @distance(p) } else { -@distance(p) }
 }
 
-// Where a strip overlaps itself, as inside a tight bend, its edge may be farther than this says.
-pub fn Strip.depth(self, p: Point) -> Depth {
+// The depth in the strip along the nearest edge of the course. Inside a bend, other edges cover the
+// ground beyond that.
+fn Strip.margin(self, p: Point) -> Depth {
   claim never panics
 
+  @buffer - root_rounded_up(squared_distance_to_path(p, @course))
+}
+
+pub fn Strip.depth(self, p: Point) -> Depth {
   // Inside, it's the radius of the largest circle that has no spot outside the strip.
   claim every radius: Length { (radius <= result) == @has_circle(p, radius) }
+  claim if @margin(p) < 0 { result == @margin(p) } else { 0 <= result <= max_coordinate }
 
-  @buffer - root_rounded_up(squared_distance_to_path(p, @course))
+  margin = @margin(p)
+  proof margin_is_covered(self, p)
+  if margin < 0 { margin } else { @largest_circle(p, margin) }
 }

@@ -34,6 +34,18 @@ test depth_in_bend {
   103, -4 => 15
 }
 
+test "a strip that covers the whole grid is as deep as the largest radius" {
+  far = max_coordinate
+  strip = Strip { course: points([(-far, 0), (far, 0)]), buffer: far }
+  expect strip.depth(Point { x: each(-far, far), y: 0 }) == far
+  around = Strip {
+    ..strip,
+    course: points([(-far, -far / 2), (far, -far / 2), (far, far / 2), (-far, far / 2)]),
+  }
+
+  expect around.depth(Point { x: each(-far, 0, far), y: far }) == far
+}
+
 test "a point that's a hair from an edge is still on its own side" {
   far = max_coordinate
   outline = Outline { corners: points([(-far, -far), (far, far - 1), (-far, far)]) }

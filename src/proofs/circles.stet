@@ -67,17 +67,49 @@ proof fn path_near_after_step(p: Point, q: Point, step: Int, path: [Point], dist
   }
 }
 
+proof fn smaller_circles_are_covered(strip: Strip, center: Point, radius: Int) {
+  require radius >= 0
+  claim every other: Length {
+    if strip.has_circle(center, radius) {
+      if other <= radius { strip.has_circle(center, other) }
+    } else {
+      if other >= radius { not strip.has_circle(center, other) }
+    }
+  } by {
+    squares_keep_order(other, radius)
+    squares_keep_order(radius, other)
+  }
+}
+
+proof fn margin_is_covered(strip: Strip, center: Point) {
+  spec margin = strip.margin(center)
+  claim if margin >= 0 { strip.has_circle(center, margin) }
+  claim if margin < 0 {
+    every radius: Length { not strip.has_circle(center, radius) }
+  }
+
+  if margin >= 0 {
+    margin_is_exact(strip, center, strip.buffer - margin)
+
+    // The course is within buffer - margin of the center, so it's within the buffer of the spot.
+    prove every spot: Point {
+      if is_within(spot, center, margin) { strip.has(spot) }
+    } by {
+      path_near_after_step(center, spot, margin, strip.course, strip.buffer - margin)
+    }
+  } else {
+    margin_is_exact(strip, center, strip.buffer)
+    prove is_within(center, center, 0) and not strip.has(center)
+    smaller_circles_are_covered(strip, center, 0)
+  }
+}
+
 pub proof fn strip_depth_settles_circle(strip: Strip, center: Point, radius: Length, spot: Point) {
   require is_within(spot, center, radius)
   claim if strip.depth(center) > radius { strip.has(spot) }
   claim if strip.depth(center) < -radius { not strip.has(spot) }
 
-  if strip.depth(center) > radius {
-    strip_depth_is_exact(strip, center, strip.buffer - radius)
-
-    // The course is within buffer - radius of the center, so it's within the buffer of the spot.
-    path_near_after_step(center, spot, radius, strip.course, strip.buffer - radius)
-  }
+  prove if strip.depth(center) > radius { strip.has_circle(center, radius) }
 
   // If the spot is in the strip, the course is within buffer + radius of the center.
   strip_depth_is_exact(strip, center, strip.buffer + radius)

@@ -132,10 +132,17 @@ pub proof fn outline_depth_is_exact(outline: Outline, p: Point, distance: Int) {
   path_distance_is_exact(p, corners, distance)
 }
 
-// A strip's depth is its buffer, less the true distance to its course, rounded up likewise.
-pub proof fn strip_depth_is_exact(strip: Strip, p: Point, distance: Int) {
+proof fn margin_is_exact(strip: Strip, p: Point, distance: Int) {
   require distance >= 0
-  claim (strip.buffer - strip.depth(p) <= distance) == is_near_path(p, strip.course, distance)
+  claim (strip.buffer - strip.margin(p) <= distance) == is_near_path(p, strip.course, distance)
 
   path_distance_is_exact(p, strip.course, distance)
+}
+
+// Outside a strip, its depth is its buffer, less the true distance to its course, rounded up.
+pub proof fn strip_depth_is_exact(strip: Strip, p: Point, distance: Int) {
+  require distance >= strip.buffer
+  claim (strip.buffer - strip.depth(p) <= distance) == is_near_path(p, strip.course, distance)
+
+  margin_is_exact(strip, p, distance)
 }

@@ -47,11 +47,24 @@ pub proof fn reversal_keeps_outline_depth(one: Outline, other: Outline, p: Point
 
 proof fn reversed_strip_is_no_farther(one: Strip, other: Strip, p: Point) {
   require other.course == one.course.reversed(), other.buffer == one.buffer
-  claim other.depth(p) >= one.depth(p)
+  claim other.margin(p) >= one.margin(p)
+  claim other.depth(p) >= one.depth(p) or one.margin(p) < 0
 
-  distance = one.buffer - one.depth(p)
+  distance = one.buffer - one.margin(p)
+  margin_is_exact(one, p, distance)
   reversed_path_is_as_near(p, one.course, distance)
-  strip_depth_is_exact(other, p, distance)
+  margin_is_exact(other, p, distance)
+
+  // It has the same spots, and so covers the same circles.
+  prove every spot: Point {
+    if one.has(spot) { other.has(spot) }
+  } by {
+    reversed_path_is_as_near(spot, one.course, one.buffer)
+  }
+
+  prove if one.margin(p) >= 0 {
+    one.has_circle(p, one.depth(p)) and other.has_circle(p, one.depth(p))
+  }
 }
 
 pub proof fn reversal_keeps_strip_depth(one: Strip, other: Strip, p: Point) {
