@@ -143,3 +143,24 @@ test "inside a bend, a stump is measured from the edge of the whole strip" {
   // Here a sliver between the two sides is allowed.
   expect in_meander(6002, 15_000, 2900, 1000) == "uncertain near_edge creek 100"
 }
+
+// Goes around one ring, across to the other and around it the other way, and back.
+fn with_hole(outer: Outline, hole: Outline) -> Outline {
+  Outline { corners: outer.corners + [outer.corners[0], hole.corners[0]] + hole.corners.reversed() }
+}
+
+test "the way in to a hole isn't an edge" {
+  holed = with_hole(box(0, 0, 4000, 4000), box(1800, 1800, 2200, 2200))
+  expect in_forest(Forest { permits: [permit("holed", 10, 19, holed)] }, 500, 10, 19)
+    == "permitted clear holed 500"
+
+  forest = Forest { ..sample_forest(), patches: [Patch { name: "holed", outline: holed }] }
+  expect in_forest(forest, 500, 10, 19) == "prohibited protected holed 500"
+}
+
+test "the way out to an island isn't an edge" {
+  (west, east) = (box(0, 500, 100, 600).corners, box(2000, 500, 2100, 600).corners)
+  both = Outline { corners: west + [west[0]] + east + [east[0]] }
+  expect in_forest(Forest { permits: [permit("both", 10, 19, both)] }, 1000, 10, 19)
+    == "prohibited no_permit both -900"
+}
