@@ -58,10 +58,29 @@ spec fn is_near_path(p: Point, path: [Point], distance: Int) -> Bool {
   any i in 1..path.size { is_near_edge(p, path[i - 1], path[i], distance) }
 }
 
-// Some point on an edge, whether or not it's a whole centimeter, is within `distance` of p.
+// The edges that join the path's first `count` points.
+spec fn path_edges(path: [Point], count: Int) -> [Edge] {
+  decreases count
+
+  if count < 2 or count > path.size { return [] }
+  path_edges(path, count - 1) + [Edge { from: path[count - 2], to: path[count - 1] }]
+}
+
+spec fn ring_edges(corners: [Point]) -> [Edge] {
+  last = corners.last() else return []
+  path_edges(corners, corners.size) + [Edge { from: last, to: corners[0] }]
+}
+
+// An edge that's traced as often each way, like the way in to a hole, borders nothing.
+spec fn is_border(edges: [Edge], edge: Edge) -> Bool {
+  edges.count_of(edge) > edges.count_of(edge.back())
+}
+
+// Some point on the border, whether or not it's a whole centimeter, is within `distance` of p.
 pub spec fn Outline.is_near(self, p: Point, distance: Int) -> Bool {
-  is_near_edge(p, @corners[@corners.size - 1], @corners[0], distance)
-    or is_near_path(p, @corners, distance)
+  any edge: Edge {
+    is_border(ring_edges(@corners), edge) and is_near_edge(p, edge.from, edge.to, distance)
+  }
 }
 
 // Adds up `crossing` for the edges that join the path's first `count` points.

@@ -72,16 +72,38 @@ fn plain_angle(p: Point, a: Point, b: Point) -> F64 {
 test "depths agree with plain versions" (pairs: Corners, x: Small, y: Small) {
   corners = pairs.map(((east, north)) => Point { x: east, y: north })
   p = Point { x, y }
-  var distances = List<F64>(), angle = 0.0
-  for i, a in corners {
-    b = corners[(i + 1) % corners.size]
-    distances.push((plain_distance(p, a, b) - 1e-9).ceil())
-    angle += plain_angle(p, a, b)
+  lines = List.filled_by(corners.size, i => (corners[i], corners[(i + 1) % corners.size]))
+  var unpaired = List<(Point, Point)>()
+  for (a, b) in lines {
+    if unpaired.find((b, a)) is some(at) {
+      unpaired.remove(at)
+    } else if a != b {
+      unpaired.push((a, b))
+    }
   }
 
-  to_outline = distances.min() else panic("there are edges")
+  angle = unpaired.sum(((a, b)) => plain_angle(p, a, b))
+  distances = unpaired.map(((a, b)) => (plain_distance(p, a, b) - 1e-9).ceil())
+  to_outline = distances.min() else F64(max_distance)
   expected = if angle.abs() > pi { to_outline } else { -to_outline }
   expect F64(Outline { corners }.depth(p)) == expected
+}
+
+test "it makes no difference which way leads to a hole or an island" (
+  one: Corners,
+  other: Corners,
+  way: List<(Small, Small)>,
+  x: Small,
+  y: Small,
+) {
+  direct = one + [one[0]] + other + [other[0]]
+  winding = one + [one[0]] + way + other + [other[0]] + way.reversed()
+  depths = [direct, winding].map(pairs => {
+    corners = pairs.map(((east, north)) => Point { x: east, y: north })
+    Outline { corners }.depth(Point { x, y })
+  })
+
+  expect depths[0] == depths[1]
 }
 
 fn plain_distance_to_course(p: Point, course: [Point]) -> F64 {

@@ -56,13 +56,26 @@ fn Picture.sides(self, stroke: Stroke) -> (Int, Int) {
   (@regions[@index(left)], @regions[@index(right)])
 }
 
-fn draw(corners: [Spot], size: Int) -> Picture {
+fn lines_between(corners: [Spot]) -> List<(Spot, Spot)> {
+  List.filled_by(corners.size, i => (corners[i], corners[(i + 1) % corners.size]))
+}
+
+// Going back along a line erases it.
+fn without_retraced(lines: [(Spot, Spot)]) -> List<(Spot, Spot)> {
+  var kept = List<(Spot, Spot)>()
+  for (from, to) in lines {
+    if kept.find((to, from)) is some(at) { kept.remove(at) } else { kept.push((from, to)) }
+  }
+
+  kept
+}
+
+fn draw(lines: [(Spot, Spot)], size: Int) -> Picture {
   width = size * pitch + 3
   regions = List.filled(width * width, blank)
   var picture = Picture { width, regions, strokes: [], has_crossing: false }
   var slopes = Map<Spot, Int>()
-  for i, from in corners {
-    to = corners[(i + 1) % corners.size]
+  for (from, to) in lines {
     direction = from.direction_to(to) else continue
     length = max((to.x - from.x).abs(), (to.y - from.y).abs())
     for step in 0..length {
@@ -107,6 +120,18 @@ fn Picture.shading(self) -> Map<Int, Bool> {
   shading
 }
 
+// For each pixel: 1 inside, -1 outside and 0 on a line.
+fn Picture.signs(self) -> List<Int> {
+  shading = @shading()
+  @regions.map(region => if region == ink {
+    0
+  } else if shading.get(region) == true {
+    1
+  } else {
+    -1
+  })
+}
+
 // The rule in NOTES.md: each line between two regions has the inside on one side, and on balance is
 // traced once, always with the inside on the same hand.
 fn Picture.is_readable(self) -> Bool {
@@ -138,15 +163,16 @@ fn View.point(self, spot: Spot) -> Point {
 
 // Compares the code with the model, and returns whether the outline is accepted.
 fn compare(corners: [Spot], size: Int) -> Bool {
-  picture = draw(corners, size)
+  lines = lines_between(corners)
+  picture = draw(lines, size)
   is_readable = picture.is_readable()
   for view in View.all {
     outline = Outline { corners: corners.map(corner => view.point(corner)) }
     expect drawing.is_unambiguous(outline.corners) == is_readable
     if not is_readable { continue }
-    shading = picture.shading()
-    for index, region in picture.regions {
-      side = if region == ink { 0 } else if shading.get(region) == true { 1 } else { -1 }
+    under_ink = draw(without_retraced(lines), size).signs()
+    for index, sign in picture.signs() {
+      side = if sign == 0 { under_ink[index] } else { sign }
       expect outline.depth(view.point(picture.spot(index))).sign() == side
     }
   }
