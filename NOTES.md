@@ -16,6 +16,9 @@
 - **What's inside an outline that goes over the same ground twice?** Nothing says, so the map is
   refused. A hole that's listed in the same direction as its outer ring could be a hole or an
   overlap, and either guess could permit a barred stump, in a permit or in a patch.
+- **Is a line an edge if the way back along it has different points?** It still counts as one, as in
+  A-B-C out and C-A back. A stump near it is uncertain, and the distance is to that line. The map
+  could be refused instead, or such lines could be cut at each corner as it loads.
 
 ## Rules that must always hold
 1. A stump is called permitted only if every spot in my error circle was allowed on every day of
@@ -44,7 +47,8 @@
   narrow to have one, and over ground beyond the limits of the coordinates.
 - An outline may run either way, and may repeat a point. It may touch itself, and go in to a hole or
   out to an island and come back the same way. A hole runs the opposite way to the ring around it,
-  and an island the same way as the rest. A line that's traced out and back still counts as an edge.
+  and an island the same way as the rest. A line that's traced out and back between the same two
+  points isn't an edge, so it neither permits nor protects any ground.
 - A map is refused if an outline crosses itself, has a hole or an island that runs the wrong way,
   encloses nothing, or closes off any ground with a line that it traces twice.
 - A map is refused if it has an unknown or a repeated field. A name is 1 to 200 bytes of printable

@@ -67,8 +67,9 @@ numbers have the same limits as in a request.
 | `patches` | `name` and `outline` |
 | `streams` | `name`, a `course` of two or more points, and the `buffer` that's barred on each side |
 
-For a hole, an outline goes in to it, around it the opposite way, and back out the way it came. A map
-is refused if an outline leaves any doubt about its inside (NOTES.md has the cases).
+For a hole, an outline goes in to it, around it the opposite way, and back out through the same
+points. That way in isn't an edge. A map is refused if an outline leaves any doubt about its inside
+(NOTES.md has the cases).
 
 A map of a million points loads in under a second, and an answer takes about 6 ms. A stump
 inside a strip needs a search as well, which takes longer for a wider strip or a denser course: up to
@@ -92,8 +93,9 @@ Of the verdict, for every map and stump (src/proofs/rules.stet, and `judge` in s
 - A larger radius keeps the verdict or makes it uncertain.
 - Reversing any outlines or courses of a map that's been read changes no part of the answer.
 - The feature that's named is on the map, and the distance is the true one to its outline, rounded
-  up to a centimeter. Outside a stream's strip, it's the distance to the course, so rounded, less
-  the buffer. Inside, it's the radius of the largest circle whose spots are all in the strip.
+  up to a centimeter. That leaves out any line that's traced as often each way between two points.
+  Outside a stream's strip, it's the distance to the course, so rounded, less the buffer. Inside,
+  it's the largest radius that a request can have whose spots are all in the strip.
 
 Of reading and replying (src/protocol.stet, src/map_file.stet and src/main.stet):
 

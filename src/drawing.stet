@@ -23,8 +23,7 @@ fn splits(edge: Edge, other: Edge) -> Bool {
 
 // A corner that's repeated at once makes no edge.
 fn edges_of(corners: [Point]) -> List<Edge> {
-  count = corners.size
-  var edges = List.filled_by(count, i => Edge { from: corners[i], to: corners[(i + 1) % count] })
+  var edges = geometry.edges_around(corners)
   edges.retain(edge => edge.from != edge.to)
   edges
 }

@@ -11,7 +11,7 @@ test "an outline may touch itself, but not cross" {
   expect crosses_itself(points([(0, 0), (9, 0), (0, 9), (9, 9)]))
 
   around_hole = [(0, 0), (90, 0), (90, 90), (0, 90), (0, 0), (30, 30), (30, 60), (60, 30), (30, 30)]
-  outline = Outline { corners: around_hole.map(((x, y)) => Point { x, y }) }
+  outline = Outline(around_hole.map(((x, y)) => Point { x, y }))
   expect not crosses_itself(outline.corners)
   expect outline.depth(Point { x: 35, y: 35 }) == -5
 }

@@ -1,7 +1,7 @@
 // Flat geometry in whole centimeters. The arithmetic is exact, so no answer depends on the order or
 // the direction of a line's points.
 
-part coverage, proofs/distances, proofs/circles, proofs/reversal, proofs/tiles
+part coverage, proofs/borders, proofs/distances, proofs/circles, proofs/reversal, proofs/tiles
 
 // 10,000 km, which is as far as a UTM northing goes. It also keeps a squared distance in an Int.
 pub const max_coordinate = 1_000_000_000
@@ -25,8 +25,12 @@ pub data Edge { from: Point, to: Point }
 
 pub fn Edge.back(self) -> Edge { Edge { from: @to, to: @from } }
 
-// The last corner is joined to the first.
-pub data Outline { corners: List<Point> } where corners.size >= 3
+// The last corner is joined to the first. `on_border` is about the edge that leaves each corner.
+pub type Outline { pub readonly corners: List<Point>, on_border: List<Bool> }
+  where corners.size >= 3 and on_border.size == corners.size
+  claim every i in 0..@corners.size {
+    @on_border[i] == is_border(ring_edges(@corners), edge_from(@corners, i))
+  }
 
 // All the ground within `buffer` of the line through the points of `course`.
 pub data Strip { course: List<Point>, buffer: Length } where course.size >= 2
@@ -110,6 +114,36 @@ pub spec fn Strip.has_circle(self, center: Point, radius: Int) -> Bool {
   }
 }
 
+fn edge_from(corners: [Point], i: Int) -> Edge {
+  require 0 <= i < corners.size
+
+  Edge { from: corners[i], to: corners[if i + 1 < corners.size { i + 1 } else { 0 }] }
+}
+
+pub fn edges_around(corners: [Point]) -> List<Edge> {
+  claim result == ring_edges(corners)
+
+  proof ring_edges_leave_corners(corners)
+  List.filled_by(corners.size, i => edge_from(corners, i))
+}
+
+pub fn Outline.new(take corners: List<Point>) -> Outline {
+  require corners.size >= 3
+  claim result.corners == corners
+
+  edges = edges_around(corners)
+  var counts = Map<Edge, Int>()
+  for i, edge in edges {
+    invariant every other: Edge { (counts.get(other) else 0) == edges[..i].count_of(other) }
+
+    counts.increment(edge)
+  }
+
+  proof ring_edges_leave_corners(corners)
+  on_border = edges.map(edge => (counts.get(edge) else 0) > (counts.get(edge.back()) else 0))
+  Outline { corners, on_border }
+}
+
 fn squared_length(a: Point, b: Point) -> Int {
   claim result >= 0
 
@@ -184,10 +218,42 @@ fn Outline.winding(self, p: Point) -> Int {
   total
 }
 
-// The distance from p to the nearest edge, rounded up.
+// The distance from p to the border, rounded up. A map's outline always has a border.
 fn Outline.distance(self, p: Point) -> Int {
-  closing = squared_distance_to_edge(p, @corners[@corners.size - 1], @corners[0])
-  root_rounded_up(min(closing, squared_distance_to_path(p, @corners)))
+  claim 0 <= result <= max_distance
+  claim every distance in 0..max_distance { (result <= distance) == @is_near(p, distance) }
+
+  spec edges = ring_edges(@corners)
+  proof ring_edges_leave_corners(@corners)
+  var least = Int.max_value()
+  for i in 0..@corners.size {
+    invariant every j in 0..i {
+      if @on_border[j] {
+        least <= squared_distance_to_edge(p, edges[j].from, edges[j].to)
+      }
+    }
+
+    invariant least == Int.max_value() or any j in 0..i {
+      @on_border[j] and least == squared_distance_to_edge(p, edges[j].from, edges[j].to)
+    }
+
+    edge = edge_from(@corners, i)
+    if @on_border[i] {
+      least = min(least, squared_distance_to_edge(p, edge.from, edge.to))
+    }
+  }
+
+  root = root_rounded_up(least)
+  prove every edge: Edge {
+    if is_border(edges, edge) { edges.has(edge) }
+  }
+
+  prove every distance in 0..max_distance { (root <= distance) == @is_near(p, distance) } by {
+    root_keeps_order(least, root, distance)
+    edge_distances_are_exact(p, edges, distance)
+  }
+
+  root
 }
 
 pub fn Outline.depth(self, p: Point) -> Depth {

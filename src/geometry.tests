@@ -7,7 +7,7 @@ fn points(pairs: [(Coordinate, Coordinate)]) -> List<Point> {
 // A square with a notch cut down into its top.
 fn depth_in_notched(x: Coordinate, y: Coordinate) -> Int {
   corners = points([(0, 0), (100, 0), (100, 100), (50, 50), (0, 100)])
-  Outline { corners }.depth(Point { x, y })
+  Outline(corners).depth(Point { x, y })
 }
 
 test depth_in_notched {
@@ -48,7 +48,7 @@ test "a strip that covers the whole grid is as deep as the largest radius" {
 
 test "a point that's a hair from an edge is still on its own side" {
   far = max_coordinate
-  outline = Outline { corners: points([(-far, -far), (far, far - 1), (-far, far)]) }
+  outline = Outline(points([(-far, -far), (far, far - 1), (-far, far)]))
   expect outline.depth(Point { x: 1 - far, y: 1 - far }) == 1
   expect outline.depth(Point { x: far - 1, y: far - 2 }) == -1
   expect outline.depth(Point { x: far, y: -far }) == -1_414_213_563
@@ -86,7 +86,7 @@ test "depths agree with plain versions" (pairs: Corners, x: Small, y: Small) {
   distances = unpaired.map(((a, b)) => (plain_distance(p, a, b) - 1e-9).ceil())
   to_outline = distances.min() else F64(max_distance)
   expected = if angle.abs() > pi { to_outline } else { -to_outline }
-  expect F64(Outline { corners }.depth(p)) == expected
+  expect F64(Outline(corners).depth(p)) == expected
 }
 
 test "it makes no difference which way leads to a hole or an island" (
@@ -100,7 +100,7 @@ test "it makes no difference which way leads to a hole or an island" (
   winding = one + [one[0]] + way + other + [other[0]] + way.reversed()
   depths = [direct, winding].map(pairs => {
     corners = pairs.map(((east, north)) => Point { x: east, y: north })
-    Outline { corners }.depth(Point { x, y })
+    Outline(corners).depth(Point { x, y })
   })
 
   expect depths[0] == depths[1]

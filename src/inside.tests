@@ -167,7 +167,7 @@ fn compare(corners: [Spot], size: Int) -> Bool {
   picture = draw(lines, size)
   is_readable = picture.is_readable()
   for view in View.all {
-    outline = Outline { corners: corners.map(corner => view.point(corner)) }
+    outline = Outline(corners.map(corner => view.point(corner)))
     expect drawing.is_unambiguous(outline.corners) == is_readable
     if not is_readable { continue }
     under_ink = draw(without_retraced(lines), size).signs()

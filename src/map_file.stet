@@ -49,12 +49,10 @@ fn is_outline(positions: [Position]) -> Bool {
 
 fn PermitEntry.permit(self) -> Permit {
   period = Period { first: @first_day.day_number(), last: @last_day.day_number() }
-  Permit { name: @name, period, outline: Outline { corners: points(@outline) } }
+  Permit { name: @name, period, outline: Outline(points(@outline)) }
 }
 
-fn PatchEntry.patch(self) -> Patch {
-  Patch { name: @name, outline: Outline { corners: points(@outline) } }
-}
+fn PatchEntry.patch(self) -> Patch { Patch { name: @name, outline: Outline(points(@outline)) } }
 
 fn StreamEntry.stream(self) -> Stream {
   Stream { name: @name, strip: Strip { course: points(@course), buffer: @buffer.units } }

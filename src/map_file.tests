@@ -13,14 +13,13 @@ fn complaint(before: Str, after: Str) -> Text {
 
 test "a map is read exactly" {
   corners = [Point { x: 0, y: 0 }, Point { x: 1025, y: 0 }, Point { x: 0, y: -1_000_000_000 }]
-  expect parse(sample).permits == [
-    Permit { name: "Björk 7", period: Period { first: 1, last: 2 }, outline: Outline { corners } },
-  ]
+  expect parse(sample).permits
+    == [Permit { name: "Björk 7", period: Period { first: 1, last: 2 }, outline: Outline(corners) }]
 }
 
 test "patches and streams are read exactly" {
   corners = [Point { x: 100, y: 100 }, Point { x: 200, y: 100 }, Point { x: 100, y: 200 }]
-  expect parse(sample).patches == [Patch { name: "nest", outline: Outline { corners } }]
+  expect parse(sample).patches == [Patch { name: "nest", outline: Outline(corners) }]
 
   course = [Point { x: 300, y: 400 }, Point { x: 500, y: 600 }]
   expect parse(sample).streams == [Stream { name: "creek", strip: Strip { course, buffer: 750 } }]

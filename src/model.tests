@@ -50,7 +50,7 @@ fn World.truth(self, radius: Int, days: Days) -> Verdict {
 fn Plot.outline(self) -> Outline {
   signs = [(-1, -1), (1, -1), (1, 1), (-1, 1)]
   corners = signs.map(((x, y)) => Point { x: @x + x * @half_width, y: @y + y * @half_height })
-  Outline { corners }
+  Outline(corners)
 }
 
 fn Days.period(self) -> Period { Period { first: min(@one, @other), last: max(@one, @other) } }
@@ -112,8 +112,8 @@ test "a larger radius is never more certain" (world: World, days: Days) {
 
 test "reversing the points changes nothing" (world: World, radius: Radius, days: Days) {
   var turned = world.forest()
-  for edit permit in turned.permits { permit.outline.corners.reverse() }
-  for edit patch in turned.patches { patch.outline.corners.reverse() }
+  for edit permit in turned.permits { permit.outline = Outline(permit.outline.corners.reversed()) }
+  for edit patch in turned.patches { patch.outline = Outline(patch.outline.corners.reversed()) }
   for edit stream in turned.streams { stream.strip.course.reverse() }
 
   expect judge(turned, stump(radius, days)) == judge(world.forest(), stump(radius, days))

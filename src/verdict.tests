@@ -4,7 +4,7 @@ import ./geometry { Coordinate, Outline, Strip }
 
 fn box(west: Coordinate, south: Coordinate, east: Coordinate, north: Coordinate) -> Outline {
   pairs = [(west, south), (east, south), (east, north), (west, north)]
-  Outline { corners: pairs.map(((x, y)) => Point { x, y }) }
+  Outline(pairs.map(((x, y)) => Point { x, y }))
 }
 
 fn permit(name: Str, first: DayNumber, last: DayNumber, take outline: Outline) -> Permit {
@@ -146,7 +146,7 @@ test "inside a bend, a stump is measured from the edge of the whole strip" {
 
 // Goes around one ring, across to the other and around it the other way, and back.
 fn with_hole(outer: Outline, hole: Outline) -> Outline {
-  Outline { corners: outer.corners + [outer.corners[0], hole.corners[0]] + hole.corners.reversed() }
+  Outline(outer.corners + [outer.corners[0], hole.corners[0]] + hole.corners.reversed())
 }
 
 test "the way in to a hole isn't an edge" {
@@ -160,7 +160,7 @@ test "the way in to a hole isn't an edge" {
 
 test "the way out to an island isn't an edge" {
   (west, east) = (box(0, 500, 100, 600).corners, box(2000, 500, 2100, 600).corners)
-  both = Outline { corners: west + [west[0]] + east + [east[0]] }
+  both = Outline(west + [west[0]] + east + [east[0]])
   expect in_forest(Forest { permits: [permit("both", 10, 19, both)] }, 1000, 10, 19)
     == "prohibited no_permit both -900"
 }

@@ -1,7 +1,7 @@
 // Why a circle that reaches no edge lies wholly on one side of it.
 //
 // For an outline, walk from the center to any spot in the circle, first east or west and then north
-// or south. No edge meets either leg, so the number of turns around the walker never changes.
+// or south. No border meets either leg, so the number of turns around the walker never changes.
 part of geometry
 
 proof fn triangle_inequality(x: Int, y: Int, length: Int, dx: Int, dy: Int, step: Int) {
@@ -224,20 +224,6 @@ proof fn edge_after_walk(center: Point, spot: Point, radius: Int, a: Point, b: P
   }
 }
 
-proof fn path_after_walk(center: Point, spot: Point, radius: Int, path: [Point], count: Int) {
-  require is_within(spot, center, radius),
-    not is_near_path(center, path, radius),
-    1 <= count <= path.size
-  claim crossings(spot, path, count) - crossings(center, path, count)
-    == swept(path[count - 1], center, spot) - swept(path[0], center, spot)
-  decreases count
-
-  if count > 1 {
-    path_after_walk(center, spot, radius, path, count - 1)
-    edge_after_walk(center, spot, radius, path[count - 2], path[count - 1])
-  }
-}
-
 pub proof fn outline_depth_settles_circle(
   outline: Outline,
   center: Point,
@@ -250,15 +236,22 @@ pub proof fn outline_depth_settles_circle(
 
   outline_depth_is_exact(outline, center, radius)
   if not outline.is_near(center, radius) {
-    corners = outline.corners
-    (last, first) = (corners[corners.size - 1], corners[0])
-    path_after_walk(center, spot, radius, corners, corners.size)
-    edge_after_walk(center, spot, radius, last, first)
+    edges = ring_edges(outline.corners)
+    prove every edge: Edge {
+      if is_border(edges, edge) { drift(edge, center, spot) == 0 }
+    } by {
+      edge_after_walk(center, spot, radius, edge.from, edge.to)
+    }
 
-    // The closing edge cancels what the others changed.
+    retraced_edges_cancel(edges, center, spot)
+    ring_drift(outline, center, spot)
     prove outline.turns(spot) == outline.turns(center)
 
-    path_near_after_step(spot, center, radius, corners, 0)
-    edge_near_after_step(spot, center, radius, last, first, 0)
+    // Nor is the spot on the border.
+    prove every edge: Edge {
+      if is_border(edges, edge) { not is_near_edge(spot, edge.from, edge.to, 0) }
+    } by {
+      edge_near_after_step(spot, center, radius, edge.from, edge.to, 0)
+    }
   }
 }

@@ -121,15 +121,31 @@ proof fn path_distance_is_exact(p: Point, path: List<Point>, distance: Int) {
   }
 }
 
-// An outline's depth is the true distance to its nearest edge, rounded up to a whole centimeter.
-pub proof fn outline_depth_is_exact(outline: Outline, p: Point, distance: Int) {
-  require distance >= 0
-  claim (-distance <= outline.depth(p) <= distance) == outline.is_near(p, distance)
+proof fn root_keeps_order(n: Int, root: Int, distance: Int) {
+  require root >= 0, 0 <= distance < max_distance
+  require n <= square(root) and (root == 0 or n > square(root - 1))
+  claim (root <= distance) == (n <= square(distance))
+  claim square(distance) < Int.max_value()
 
-  corners = outline.corners
-  (last, first) = (corners[corners.size - 1], corners[0])
-  edge_distance_is_exact(p, last, first, distance)
-  path_distance_is_exact(p, corners, distance)
+  squares_keep_order(root, distance)
+  squares_keep_order(distance, max_distance - 1)
+  if root > 0 { squares_keep_order(distance, root - 1) }
+}
+
+proof fn edge_distances_are_exact(p: Point, edges: [Edge], distance: Int) {
+  require distance >= 0
+  claim every edge in edges {
+    is_near_edge(p, edge.from, edge.to, distance)
+      == (squared_distance_to_edge(p, edge.from, edge.to) <= square(distance))
+  } by {
+    edge_distance_is_exact(p, edge.from, edge.to, distance)
+  }
+}
+
+// An outline's depth is the true distance to its border, rounded up to a whole centimeter.
+pub proof fn outline_depth_is_exact(outline: Outline, p: Point, distance: Int) {
+  require 0 <= distance < max_distance
+  claim (-distance <= outline.depth(p) <= distance) == outline.is_near(p, distance)
 }
 
 proof fn margin_is_exact(strip: Strip, p: Point, distance: Int) {

@@ -21,20 +21,46 @@ proof fn reversed_crossings(p: Point, path: [Point], count: Int) {
   if count > 1 { reversed_crossings(p, path, count - 1) }
 }
 
+proof fn reversed_edges(path: [Point], count: Int, edge: Edge) {
+  require 1 <= count <= path.size
+  claim path_edges(path.reversed(), count).count_of(edge.back())
+    == path_edges(path, path.size).count_of(edge)
+      - path_edges(path, path.size - count + 1).count_of(edge)
+  decreases count
+
+  if count > 1 { reversed_edges(path, count - 1, edge) }
+}
+
+proof fn reversed_border(corners: [Point], edge: Edge) {
+  require corners.size >= 1
+  claim is_border(ring_edges(corners.reversed()), edge.back())
+    == is_border(ring_edges(corners), edge)
+
+  reversed_edges(corners, corners.size, edge)
+  reversed_edges(corners, corners.size, edge.back())
+}
+
 proof fn reversed_outline_is_no_farther(one: Outline, other: Outline, p: Point) {
-  require other.corners == one.corners.reversed()
+  require other.corners == one.corners or other.corners == one.corners.reversed()
   claim other.distance(p) <= one.distance(p)
 
   distance = one.distance(p)
-  outline_depth_is_exact(one, p, distance)
 
-  // The reversed outline has the same edges.
-  reversed_path_is_as_near(p, one.corners, distance)
-  outline_depth_is_exact(other, p, distance)
+  // It has the same border, either way around.
+  (edges, others) = (ring_edges(one.corners), ring_edges(other.corners))
+  prove every edge: Edge {
+    if is_border(edges, edge) and is_near_edge(p, edge.from, edge.to, distance) {
+      other.is_near(p, distance)
+    }
+  } by {
+    reversed_border(one.corners, edge)
+    near_both_ways(p, edge.from, edge.to, distance)
+    prove is_border(others, edge) or is_border(others, edge.back())
+  }
 }
 
 pub proof fn reversal_keeps_outline_depth(one: Outline, other: Outline, p: Point) {
-  require other.corners == one.corners.reversed()
+  require other.corners == one.corners or other.corners == one.corners.reversed()
   claim other.depth(p) == one.depth(p)
 
   reversed_outline_is_no_farther(one, other, p)
@@ -42,7 +68,7 @@ pub proof fn reversal_keeps_outline_depth(one: Outline, other: Outline, p: Point
   reversed_crossings(p, one.corners, one.corners.size)
 
   // It goes around p as often, in the other direction.
-  prove other.turns(p) == -one.turns(p)
+  prove other.corners == one.corners or other.turns(p) == -one.turns(p)
 }
 
 proof fn reversed_strip_is_no_farther(one: Strip, other: Strip, p: Point) {

@@ -86,17 +86,13 @@ pub proof fn reversal_changes_nothing(one: Forest, other: Forest, stump: Stump) 
   prove every i, permit in one.permits {
     other.permits[i].outline.depth(center) == permit.outline.depth(center)
   } by {
-    if other.permits[i].outline != permit.outline {
-      geometry.reversal_keeps_outline_depth(permit.outline, other.permits[i].outline, center)
-    }
+    geometry.reversal_keeps_outline_depth(permit.outline, other.permits[i].outline, center)
   }
 
   prove every i, patch in one.patches {
     other.patches[i].outline.depth(center) == patch.outline.depth(center)
   } by {
-    if other.patches[i].outline != patch.outline {
-      geometry.reversal_keeps_outline_depth(patch.outline, other.patches[i].outline, center)
-    }
+    geometry.reversal_keeps_outline_depth(patch.outline, other.patches[i].outline, center)
   }
 
   prove every i, stream in one.streams {
