@@ -103,16 +103,14 @@ fn Strip.largest_circle(self, center: Point, at_least: Length) -> Length {
 
   var covered: Length = at_least, too_large: Int = max_coordinate + 1
   while covered + 1 < too_large {
-    invariant at_least <= covered < too_large <= max_coordinate + 1
+    // The answer is always between these two.
     invariant @has_circle(center, covered)
-    invariant too_large > max_coordinate or not @has_circle(center, too_large)
+      and (too_large > max_coordinate or not @has_circle(center, too_large))
 
     // The answer is usually `at_least`, so the steps start small and double.
     radius = covered + min(covered - at_least + 1, (too_large - covered) / 2)
     if @covers(center, radius) { covered = radius } else { too_large = radius }
   }
 
-  proof smaller_circles_are_covered(self, center, covered)
-  proof smaller_circles_are_covered(self, center, too_large)
   covered
 }

@@ -67,20 +67,6 @@ proof fn path_near_after_step(p: Point, q: Point, step: Int, path: [Point], dist
   }
 }
 
-proof fn smaller_circles_are_covered(strip: Strip, center: Point, radius: Int) {
-  require radius >= 0
-  claim every other: Length {
-    if strip.has_circle(center, radius) {
-      if other <= radius { strip.has_circle(center, other) }
-    } else {
-      if other >= radius { not strip.has_circle(center, other) }
-    }
-  } by {
-    squares_keep_order(other, radius)
-    squares_keep_order(radius, other)
-  }
-}
-
 proof fn margin_is_covered(strip: Strip, center: Point) {
   spec margin = strip.margin(center)
   claim if margin >= 0 { strip.has_circle(center, margin) }
@@ -97,10 +83,6 @@ proof fn margin_is_covered(strip: Strip, center: Point) {
     } by {
       path_near_after_step(center, spot, margin, strip.course, strip.buffer - margin)
     }
-  } else {
-    margin_is_exact(strip, center, strip.buffer)
-    prove is_within(center, center, 0) and not strip.has(center)
-    smaller_circles_are_covered(strip, center, 0)
   }
 }
 
@@ -108,8 +90,6 @@ pub proof fn strip_depth_settles_circle(strip: Strip, center: Point, radius: Len
   require is_within(spot, center, radius)
   claim if strip.depth(center) > radius { strip.has(spot) }
   claim if strip.depth(center) < -radius { not strip.has(spot) }
-
-  prove if strip.depth(center) > radius { strip.has_circle(center, radius) }
 
   // If the spot is in the strip, the course is within buffer + radius of the center.
   strip_depth_is_exact(strip, center, strip.buffer + radius)
@@ -234,7 +214,6 @@ pub proof fn outline_depth_settles_circle(
   claim if outline.depth(center) > radius { outline.has(spot) }
   claim if outline.depth(center) < -radius { not outline.has(spot) }
 
-  outline_depth_is_exact(outline, center, radius)
   if not outline.is_near(center, radius) {
     edges = ring_edges(outline.corners)
     prove every edge: Edge {
@@ -245,6 +224,8 @@ pub proof fn outline_depth_settles_circle(
 
     retraced_edges_cancel(edges, center, spot)
     ring_drift(outline, center, spot)
+
+    // The walk steps over no border, and the other edges cancel.
     prove outline.turns(spot) == outline.turns(center)
 
     // Nor is the spot on the border.

@@ -126,10 +126,6 @@ proof fn root_keeps_order(n: Int, root: Int, distance: Int) {
   require n <= square(root) and (root == 0 or n > square(root - 1))
   claim (root <= distance) == (n <= square(distance))
   claim square(distance) < Int.max_value()
-
-  squares_keep_order(root, distance)
-  squares_keep_order(distance, max_distance - 1)
-  if root > 0 { squares_keep_order(distance, root - 1) }
 }
 
 proof fn edge_distances_are_exact(p: Point, edges: [Edge], distance: Int) {

@@ -47,7 +47,7 @@ proof fn reversed_outline_is_no_farther(one: Outline, other: Outline, p: Point) 
   distance = one.distance(p)
 
   // It has the same border, either way around.
-  (edges, others) = (ring_edges(one.corners), ring_edges(other.corners))
+  edges = ring_edges(one.corners)
   prove every edge: Edge {
     if is_border(edges, edge) and is_near_edge(p, edge.from, edge.to, distance) {
       other.is_near(p, distance)
@@ -55,7 +55,6 @@ proof fn reversed_outline_is_no_farther(one: Outline, other: Outline, p: Point) 
   } by {
     reversed_border(one.corners, edge)
     near_both_ways(p, edge.from, edge.to, distance)
-    prove is_border(others, edge) or is_border(others, edge.back())
   }
 }
 
@@ -77,15 +76,12 @@ proof fn reversed_strip_is_no_farther(one: Strip, other: Strip, p: Point) {
   claim other.depth(p) >= one.depth(p) or one.margin(p) < 0
 
   distance = one.buffer - one.margin(p)
-  margin_is_exact(one, p, distance)
   reversed_path_is_as_near(p, one.course, distance)
   margin_is_exact(other, p, distance)
 
   // It has the same spots, and so covers the same circles.
   prove every spot: Point {
     if one.has(spot) { other.has(spot) }
-  } by {
-    reversed_path_is_as_near(spot, one.course, one.buffer)
   }
 
   prove if one.margin(p) >= 0 {

@@ -6,14 +6,12 @@ proof fn probe_is_nearest(tile: Tile, center: Point, radius: Int) {
   claim every spot: Point {
     if tile.has(spot) and is_within(spot, center, radius) { is_within(probe, center, radius) }
   } by {
+    // The probe is no farther east or west than the spot.
     between_is_shorter(probe.x - center.x, 1, spot.x - center.x)
+
+    // Nor is it farther north or south.
     between_is_shorter(probe.y - center.y, 1, spot.y - center.y)
   }
-}
-
-proof fn tile_is_within_span(tile: Tile, spot: Point, probe: Point) {
-  require tile.has(spot), tile.has(probe)
-  claim is_within(spot, probe, tile.span()) and is_within(probe, spot, tile.span())
 }
 
 // An edge that covers any of a tile is near the probe, and one that's very near covers it all.
@@ -28,7 +26,6 @@ proof fn probe_settles_tile(tile: Tile, probe: Point, buffer: Int) {
       }
     }
   } by {
-    tile_is_within_span(tile, spot, probe)
     edge_near_after_step(spot, probe, tile.span(), edge.from, edge.to, buffer)
     edge_near_after_step(probe, spot, tile.span(), edge.from, edge.to, buffer - tile.span())
   }
