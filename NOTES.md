@@ -5,8 +5,9 @@
   such as a UTM zone. The server converts nothing, and can't tell if the two use different grids.
 - **May several features settle a circle between them?** On any one day, they don't. A circle that
   lies across two adjoining permits is uncertain, though all of it is allowed. So is one that's
-  barred only by a patch, a strip and unpermitted ground taken together. The spec says "only when",
-  and asks for one deciding feature. Over time they do join: a permit and its renewal cover a period.
+  barred only by a patch, a strip and unpermitted ground taken together, or by two reaches of a
+  stream that the map lists separately. The spec says "only when", and asks for one deciding feature.
+  Over time they do join: a permit and its renewal cover a period.
 - **Is a stump prohibited if its period runs past the permit's end?** It's uncertain, since the tree
   may have been cut in time. Prohibited means that no spot in the circle was allowed on any day.
 - **Do protected patches and streams have dates?** The spec dates only permits, so the others hold

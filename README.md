@@ -71,9 +71,15 @@ For a hole, an outline goes in to it, around it the opposite way, and back out t
 points. That way in isn't an edge. A map is refused if an outline leaves any doubt about its inside
 (NOTES.md has the cases).
 
-A map of a million points loads in under a second, and an answer takes about 6 ms. A stump
-inside a strip needs a search as well, which takes longer for a wider strip or a denser course: up to
-about 30 ms for a meander with a 100 m buffer and a point every meter.
+A typical map of a million points loads in under a second, and an answer takes about 7 ms. Some maps
+take longer:
+
+- A stump inside a strip needs a search, which grows with the buffer and the course's points. It
+  takes up to about 30 ms in a meander with a 100 m buffer and a point every meter.
+- An outline loads in quadratic time if many of its edges span the same eastings. A zigzag of 40,000
+  corners takes 3 s.
+- An answer goes through all the permits again for each renewal in its period. A century of one-day
+  permits takes about a second.
 
 ## What's proved, and what's tested
 
