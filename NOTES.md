@@ -1,27 +1,14 @@
 # Notes
 
 ## Open questions about the spec
-- **Which coordinates?** The spec names none. The map and the handheld use one flat grid in meters,
-  such as a UTM zone. The server converts nothing, and can't tell if the two use different grids.
-- **May several features settle a circle between them?** On any one day, they don't. A circle that
-  lies across two adjoining permits is uncertain, though all of it is allowed. So is one that's
-  barred only by a patch, a strip and unpermitted ground taken together, or by two reaches of a
-  stream that the map lists separately. The spec says "only when", and asks for one deciding feature.
-  Over time they do join: a permit and its renewal cover a period.
-- **Is a stump prohibited if its period runs past the permit's end?** It's uncertain, since the tree
-  may have been cut in time. Prohibited means that no spot in the circle was allowed on any day.
-- **Do protected patches and streams have dates?** The spec dates only permits, so the others hold
-  on every day and against every permit.
-- **Which permit is a renewal?** The map doesn't link them, and a renewal's outline may differ. So
-  of two permits at the same distance, the one that begins first is named, related or not.
-- **What's inside an outline that goes over the same ground twice?** Nothing says, so the map is
-  refused. A hole that's listed in the same direction as its outer ring could be a hole or an
-  overlap, and either guess could permit a barred stump, in a permit or in a patch.
-- **Is a line an edge if the way back along it has different points?** It still counts as one, as in
-  A-B-C out and C-A back. A stump near it is uncertain, and the distance is to that line. The map
-  could be refused instead, or such lines could be cut at each corner as it loads.
+- **Are there spots beyond the limits of the coordinates?** It matters only where a permit is drawn
+  right up to a limit. `assess` takes that ground as unpermitted, so a circle that reaches it is
+  never permitted, and `spot` can be 0.01 m past the limit. `check` can't measure from there, so the
+  feature is a permit whose edge is next to that spot.
 
 ## Rules that must always hold
+The first six hold for both `check` and `assess`.
+
 1. A stump is called permitted only if every spot in my error circle was allowed on every day of
    the cutting period.
 2. Nobody is accused on a doubt: a stump is called prohibited only if no spot in the circle was
@@ -30,18 +17,31 @@
 4. Enlarging my error radius never makes an uncertain verdict certain.
 5. Reversing an outline's points changes nothing in the answer.
 6. A request or a map that can't be read exactly is refused, and never gets a guessed verdict.
+7. `assess` calls a stump uncertain only if some spot in its circle was allowed on some day of the
+   period, and some spot was barred on some day. So cutting a permit, patch or stream into pieces
+   that cover the same spots on the same days never changes its verdict.
+8. If `check` is certain about a stump that `assess` accepts, both give the same verdict.
 
 ## Other rules that a user would notice
-- A circle that just touches an edge counts as crossing it, even with a radius of 0.
+- The map and the handheld use one flat grid in meters. The server converts nothing, and can't tell
+  if the two use different grids.
+- `check` doesn't merge features on any one day. A circle is uncertain if it lies across two
+  adjoining permits, or is barred only by patches, strips and unpermitted ground taken together.
+  Over time they do join: a permit and its renewal cover a period.
+- `assess` goes by spots, so features join wherever they meet or overlap, but never across a gap
+  that holds a spot. Every shape includes its edge, and so does the circle.
+- For `check`, a circle that just touches an edge counts as crossing it, even with a radius of 0.
+- A period that runs past a permit's end is uncertain, since the tree may have been cut in time.
+- Patches and streams have no dates. They hold on every day and against every permit.
 - A number that's finer than a centimeter is refused, in a request or a map. It's never rounded.
   `8.500` and `1.5e3` are read exactly, and in a map a number may be in quotes.
-- A datagram gets no reply if it's over 512 bytes, or its first word isn't `check`.
+- A datagram gets no reply if it's over 512 bytes, or its first word isn't `check` or `assess`.
 - An error has the tag `?` if the request's tag was missing or bad.
 - If the map has no permits, a `no_permit` answer ends after its reason.
 - A position far from all that's mapped is prohibited. Its distance shows that something is off.
 - If both a protected area and a permit leave a doubt, the protected area is named.
 - Of features at the same distance, a patch is named before a stream, and both before a permit.
-  A permit is named before its renewal, which is any permit that begins later. Otherwise the map's
+  A tie between permits goes to the one that begins first, related or not. Otherwise the map's
   order decides.
 - A strip is round at the ends of its course. Inside one, the distance is the radius of the largest
   circle that has no whole-centimeter position outside the strip. So it passes over a gap that's too
@@ -50,7 +50,9 @@
   out to an island and come back the same way. A hole runs the opposite way to the ring around it,
   and an island the same way as the rest. A line that's traced out and back between the same two
   points isn't an edge, so it neither permits nor protects any ground.
-- A map is refused if an outline crosses itself, has a hole or an island that runs the wrong way,
-  encloses nothing, or closes off any ground with a line that it traces twice.
+- A way back through different points, as in A-B-C out and C-A back, stays an edge.
+- A map is refused if an outline has a doubtful inside: it crosses itself, has a hole or an island
+  that runs the wrong way, encloses nothing, or closes off any ground with a line that it traces
+  twice.
 - A map is refused if it has an unknown or a repeated field. A name is 1 to 200 bytes of printable
   text, and needn't be unique, since a stream may be mapped in several reaches.
