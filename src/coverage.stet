@@ -3,14 +3,14 @@
 part of geometry
 
 // A rectangle of spots, from its southwest corner to its northeast one.
-data Tile { low: Point, high: Point } where low.x <= high.x and low.y <= high.y
+pub data Tile { low: Point, high: Point } where low.x <= high.x and low.y <= high.y
 
-spec fn Tile.has(self, spot: Point) -> Bool {
+pub spec fn Tile.has(self, spot: Point) -> Bool {
   @low.x <= spot.x <= @high.x and @low.y <= spot.y <= @high.y
 }
 
 // It stops at the limits of the grid, since there are no spots beyond them.
-fn Tile.around(center: Point, radius: Length) -> Tile {
+pub fn Tile.around(center: Point, radius: Length) -> Tile {
   claim every spot: Point {
     if is_within(spot, center, radius) { result.has(spot) }
   }
@@ -22,14 +22,14 @@ fn Tile.around(center: Point, radius: Length) -> Tile {
   }
 }
 
-fn Tile.nearest_to(self, p: Point) -> Point {
+pub fn Tile.nearest_to(self, p: Point) -> Point {
   Point { x: p.x.clamp(@low.x, @high.x), y: p.y.clamp(@low.y, @high.y) }
 }
 
 // No two of its spots are farther apart than this.
-fn Tile.span(self) -> Int { (@high.x - @low.x) + (@high.y - @low.y) }
+pub fn Tile.span(self) -> Int { (@high.x - @low.x) + (@high.y - @low.y) }
 
-fn Tile.halves(self) -> (Tile, Tile) {
+pub fn Tile.halves(self) -> (Tile, Tile) {
   require @span() > 0
   claim every spot: Point { @has(spot) == (result.0.has(spot) or result.1.has(spot)) }
   claim result.0.span() < @span() and result.1.span() < @span()
@@ -90,11 +90,14 @@ fn Tile.is_covered(self, center: Point, radius: Length, edges: [Edge], buffer: L
     and other.is_covered(center, radius, nearby, buffer)
 }
 
+fn Strip.edges(self) -> List<Edge> {
+  List.filled_by(@course.size - 1, i => Edge { from: @course[i], to: @course[i + 1] })
+}
+
 fn Strip.covers(self, center: Point, radius: Length) -> Bool {
   claim result == @has_circle(center, radius)
 
-  edges = List.filled_by(@course.size - 1, i => Edge { from: @course[i], to: @course[i + 1] })
-  Tile.around(center, radius).is_covered(center, radius, edges, @buffer)
+  Tile.around(center, radius).is_covered(center, radius, @edges(), @buffer)
 }
 
 fn Strip.largest_circle(self, center: Point, at_least: Length) -> Length {

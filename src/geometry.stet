@@ -1,7 +1,8 @@
 // Flat geometry in whole centimeters. The arithmetic is exact, so no answer depends on the order or
 // the direction of a line's points.
 
-part coverage, proofs/borders, proofs/distances, proofs/circles, proofs/reversal, proofs/tiles
+part coverage, pieces
+part proofs/borders, proofs/distances, proofs/circles, proofs/reversal, proofs/tiles
 
 // 10,000 km, which is as far as a UTM northing goes. It also keeps a squared distance in an Int.
 pub const max_coordinate = 1_000_000_000
@@ -127,11 +128,9 @@ pub fn edges_around(corners: [Point]) -> List<Edge> {
   List.filled_by(corners.size, i => edge_from(corners, i))
 }
 
-pub fn Outline.new(take corners: List<Point>) -> Outline {
-  require corners.size >= 3
-  claim result.corners == corners
+fn count_each(edges: [Edge]) -> Map<Edge, Int> {
+  claim every edge: Edge { (result.get(edge) else 0) == edges.count_of(edge) }
 
-  edges = edges_around(corners)
   var counts = Map<Edge, Int>()
   for i, edge in edges {
     invariant every other: Edge { (counts.get(other) else 0) == edges[..i].count_of(other) }
@@ -139,6 +138,15 @@ pub fn Outline.new(take corners: List<Point>) -> Outline {
     counts.increment(edge)
   }
 
+  counts
+}
+
+pub fn Outline.new(take corners: List<Point>) -> Outline {
+  require corners.size >= 3
+  claim result.corners == corners
+
+  edges = edges_around(corners)
+  counts = count_each(edges)
   proof ring_edges_leave_corners(corners)
   on_border = edges.map(edge => (counts.get(edge) else 0) > (counts.get(edge.back()) else 0))
   Outline { corners, on_border }

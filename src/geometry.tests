@@ -140,3 +140,53 @@ test "a strip's depth is the distance to its edge" (
   way_in = plain_distance_to_course(p, strip.course) - F64(buffer)
   expect F64(strip.depth(p)) == if way_in > 0.0 { -way_in } else { plain_way_out(p, strip) }
 }
+
+// Tries each spot of the piece, and then of its halves, and so on down to single spots.
+fn expect_spots(piece: Piece, spots: Set<Point>) {
+  for spot in spots_of(piece.tile) {
+    expect piece.has(spot) == spots.has(spot)
+    expect if spots.has(spot) { not piece.is_blank() } else { not piece.is_full() }
+  }
+
+  if piece.tile.span() == 0 { return }
+  (one, other) = piece.tile.halves()
+  for half in [one, other] { expect_spots(piece.cut_to(half), spots) }
+}
+
+fn spots_of(tile: Tile) -> List<Point> {
+  var spots = List<Point>()
+  for x in tile.low.x..=tile.high.x {
+    for y in tile.low.y..=tile.high.y { spots.push(Point { x, y }) }
+  }
+
+  spots
+}
+
+test "an outline's pieces have its spots, and none for a retraced line" (
+  one: Corners,
+  other: Corners,
+  x: Small,
+  y: Small,
+) {
+  pairs = one + [one[0]] + other + [other[0]]
+  outline = Outline(pairs.map(((east, north)) => Point { x: east, y: north }))
+  tile = Tile.around(Point { x, y }, 9)
+  expect_spots(outline.piece(tile), Set.of(spots_of(tile).filter(spot => outline.depth(spot) >= 0)))
+}
+
+test "a strip's pieces have its spots" (pairs: Corners, x: Small, y: Small, buffer: Buffer) {
+  course = pairs.map(((east, north)) => Point { x: east, y: north })
+  tile = Tile.around(Point { x, y }, 9)
+  spots = spots_of(tile).filter(spot => plain_distance_to_course(spot, course) <= F64(buffer))
+  expect_spots(Strip { course, buffer }.piece(tile), Set.of(spots))
+}
+
+test "a tile that no border reaches is full or blank" {
+  // The line from 0,0 to 30,30 is retraced.
+  outline = Outline(points([(0, 0), (100, 0), (0, 100), (0, 0), (30, 30)]))
+  expect outline.piece(Tile.around(Point { x: 25, y: 25 }, 24)).is_full()
+  expect outline.piece(Tile.around(Point { x: 75, y: 75 }, 24)).is_blank()
+  strip = Strip { course: points([(0, 0), (100, 0)]), buffer: 20 }
+  expect strip.piece(Tile.around(Point { x: 50, y: 5 }, 5)).is_full()
+  expect strip.piece(Tile.around(Point { x: 50, y: 35 }, 5)).is_blank()
+}

@@ -1,0 +1,89 @@
+// Cuts an outline or a strip down to one tile. A piece has the same spots there as the whole shape,
+// but keeps only the edges that reach the tile, so the smaller the tile, the cheaper it is to ask.
+part of geometry
+
+// An outline's piece knows how often the outline goes around the tile's southwest corner, and a
+// strip's knows its buffer.
+type Fill = turns(Int) | buffer(Length)
+
+pub type Piece { pub readonly tile: Tile, edges: List<Edge>, fill: Fill }
+
+// Whether the edge passes wholly to one side of the tile.
+fn Edge.misses(self, tile: Tile) -> Bool {
+  Tile { low, high } = tile
+  if max(@from.x, @to.x) < low.x or min(@from.x, @to.x) > high.x { return true }
+  if max(@from.y, @to.y) < low.y or min(@from.y, @to.y) > high.y { return true }
+
+  (left_x, right_x) = if @to.y > @from.y { (low.x, high.x) } else { (high.x, low.x) }
+  (left_y, right_y) = if @to.x > @from.x { (high.y, low.y) } else { (low.y, high.y) }
+  leftward(Point { x: left_x, y: left_y }, @from, @to) < 0
+    or leftward(Point { x: right_x, y: right_y }, @from, @to) > 0
+}
+
+// What the edge adds to the turns around someone who walks east or west from `start`, and then
+// north or south to `end`. It's 0 unless the walk meets the edge.
+fn Edge.turns_gained(self, start: Point, end: Point) -> Int {
+  crossing(end, @from, @to)
+    - crossing(start, @from, @to)
+    - (passing(@to, start, end) - passing(@from, start, end))
+}
+
+// 1 if that walk goes south past a corner to its east, -1 if north, and otherwise 0.
+fn passing(corner: Point, start: Point, end: Point) -> Int {
+  if corner.x <= end.x { return 0 }
+  if end.y < corner.y <= start.y { 1 } else if start.y < corner.y <= end.y { -1 } else { 0 }
+}
+
+fn turns_after_walk(turns: Int, edges: [Edge], start: Point, end: Point) -> Int {
+  var gained = 0
+  for edge in edges { gained += edge.turns_gained(start, end) }
+
+  turns + gained
+}
+
+// Its answer means nothing for a spot outside the tile.
+pub fn Piece.has(self, spot: Point) -> Bool {
+  match @fill {
+    :turns(turns) => turns_after_walk(turns, @edges, @tile.low, spot) != 0
+      or @edges.any(edge => edge.is_near(spot, 0))
+    :buffer(buffer) => @edges.any(edge => edge.is_near(spot, buffer))
+  }
+}
+
+// With no edges, a piece has all of its tile's spots or none.
+pub fn Piece.is_full(self) -> Bool { @edges.is_empty() and @has(@tile.low) }
+
+pub fn Piece.is_blank(self) -> Bool { @edges.is_empty() and not @has(@tile.low) }
+
+pub fn Outline.piece(self, tile: Tile) -> Piece {
+  nearby = edges_around(@corners).filter(edge => not edge.misses(tile))
+  counts = count_each(nearby)
+  edges = nearby.filter(edge => (counts.get(edge) else 0) != (counts.get(edge.back()) else 0))
+  Piece { tile, edges, fill: :turns(@winding(tile.low)) }
+}
+
+fn strip_piece(edges: [Edge], buffer: Length, tile: Tile) -> Piece {
+  Tile { low, high } = tile
+  middle = Point { x: low.x + (high.x - low.x) / 2, y: low.y + (high.y - low.y) / 2 }
+  reach = (high.x - middle.x) + (high.y - middle.y)
+  nearby = edges.filter(edge => edge.is_near(middle, buffer + reach))
+  if nearby.any(edge => edge.is_near(middle, buffer - reach)) {
+    return Piece { tile, edges: [], fill: :turns(1) }
+  }
+
+  Piece { tile, edges: nearby, fill: :buffer(buffer) }
+}
+
+pub fn Strip.piece(self, tile: Tile) -> Piece { strip_piece(@edges(), @buffer, tile) }
+
+// `tile` is a part of this piece's own.
+pub fn Piece.cut_to(self, tile: Tile) -> Piece {
+  match @fill {
+    :turns(turns) => Piece {
+      tile,
+      edges: @edges.filter(edge => not edge.misses(tile)),
+      fill: :turns(turns_after_walk(turns, @edges, @tile.low, tile.low)),
+    }
+    :buffer(buffer) => strip_piece(@edges, buffer, tile)
+  }
+}
