@@ -64,6 +64,17 @@ test "handhelds that ask at once each get their own answer" {
   })
 }
 
+test "handhelds may check and assess at once" {
+  requests: List<Text> = [request("s0"), "assess s1 512050 5412300 8.5 2026-06-01 2026-07-31"]
+  with_server(() => {
+    replies = simulate(only: [], () => tasks.map_index(2, i => ask("h{i}", requests[i])))
+    expect replies[0] == answer("s0")
+    expect replies[1]
+      == "permitted s1 days=2026-06-01..2026-07-31:permitted position=allowed"
+        + " settles=50.00 spot=511999.99,5412300.00 feature=permit name=CP-104\n"
+  })
+}
+
 test "it doesn't start without a map that it can read" {
   scenarios.run(main, autostart: false, files: [("cut.json", sample_map[..100])], () => {
     outcome = run_command("--listen 127.0.0.1:8090 --map {each("cut.json", "missing.json")}")

@@ -8,7 +8,7 @@ fn refusal_of(request: [u8]) -> Text {
 
 test "a request is read exactly" {
   words = "512345.67 -0.5 8 1970-01-02 1970-02-01".bytes.words().list()
-  expect parse_stump(words) == Stump {
+  expect parse_stump(each(Command.all), words) == Stump {
     center: Point { x: 51_234_567, y: -50 },
     radius: 800,
     period: Period { first: 1, last: 31 },
@@ -26,22 +26,41 @@ test parse_centimeters {
 }
 
 test refusal_of {
-  "check"                                   => "error ? reason=bad_fields"
-  "check é 0 0 0 2026-01-01 2026-01-01"     => "error ? reason=bad_tag"
-  "check {"t".repeat(65)}"                  => "error ? reason=bad_tag"
-  "check a 0 0 0 2026-01-01"                => "error a reason=bad_fields"
-  "check a 0 0 0 2026-01-01 2026-01-01 x"   => "error a reason=bad_fields"
-  "check a 0.001 0 0 2026-01-01 2026-01-01" => "error a reason=bad_position"
-  "check a 0 NaN 0 2026-01-01 2026-01-01"   => "error a reason=bad_position"
+  "check"                                    => "error ? reason=bad_fields"
+  "check é 0 0 0 2026-01-01 2026-01-01"      => "error ? reason=bad_tag"
+  "check {"t".repeat(65)}"                   => "error ? reason=bad_tag"
+  "check a 0 0 0 2026-01-01"                 => "error a reason=bad_fields"
+  "check a 0 0 0 2026-01-01 2026-01-01 x"    => "error a reason=bad_fields"
+  "check a 0.001 0 0 2026-01-01 2026-01-01"  => "error a reason=bad_position"
+  "check a 0 NaN 0 2026-01-01 2026-01-01"    => "error a reason=bad_position"
   "check a 0 10000000.01 0 2026-01-01 2026-01-01" => "error a reason=bad_position"
   "check a -10000000.01 0 0 2026-01-01 2026-01-01" => "error a reason=bad_position"
-  "check a 0 0 -0.01 2026-01-01 2026-01-01" => "error a reason=bad_radius"
+  "check a 0 0 -0.01 2026-01-01 2026-01-01"  => "error a reason=bad_radius"
   "check a 0 0 10000000.01 2026-01-01 2026-01-01" => "error a reason=bad_radius"
-  "check a 0 0 0 2026-02-29 2026-03-01"     => "error a reason=bad_date"
-  "check a 0 0 0 2026-01-01 soon"           => "error a reason=bad_date"
-  "check a 0 0 0 2026-01-02 2026-01-01"     => "error a reason=backward_period"
-  ""                                        => "no reply"
-  "checks a 0 0 0 2026-01-01 2026-01-01"    => "no reply"
+  "check a 0 0 0 2026-02-29 2026-03-01"      => "error a reason=bad_date"
+  "check a 0 0 0 2026-01-01 soon"            => "error a reason=bad_date"
+  "check a 0 0 0 2026-01-02 2026-01-01"      => "error a reason=backward_period"
+  "assess"                                   => "error ? reason=bad_fields"
+  "assess é 0 0 0 2026-01-01 2026-01-01"     => "error ? reason=bad_tag"
+  "assess a 0.001 0 101 2026-01-01 2026-01-01" => "error a reason=bad_position"
+  "assess a 0 0 -0.01 2026-01-01 2026-01-01" => "error a reason=bad_radius"
+  "assess a 0 0 100.01 2026-01-01 soon"      => "error a reason=bad_radius"
+  "assess a 0 0 100 2026-01-01 soon"         => "error a reason=bad_date"
+  "assess a 0 0 0 2026-01-02 2026-01-01"     => "error a reason=backward_period"
+  "Assess a 0 0 0 2026-01-01 2026-01-01"     => "no reply"
+  ""                                         => "no reply"
+  "checks a 0 0 0 2026-01-01 2026-01-01"     => "no reply"
+}
+
+fn message_for(request: [u8]) -> Text? {
+  (try (try reply_to(empty_forest, request)).cut_text(" message=").1).trim()
+}
+
+test message_for {
+  "check a"             => "send check TAG EASTING NORTHING RADIUS FIRST_DAY LAST_DAY"
+  "assess a"            => "send assess TAG EASTING NORTHING RADIUS FIRST_DAY LAST_DAY"
+  "check a 0 0 -1 x x"  => "the radius must be 0 to 10000000 meters, with at most 2 decimals"
+  "assess a 0 0 -1 x x" => "the radius must be 0 to 100 meters, with at most 2 decimals"
 }
 
 test "an answer gives the feature's side and distance, if there's a feature" {
@@ -54,7 +73,8 @@ test "an answer gives the feature's side and distance, if there's a feature" {
 }
 
 test "any request gets one line, which would get no reply itself" (rest: List<u8>) {
-  reply = reply_to(empty_forest, concat(["check ", rest])) else panic("a request gets a reply")
+  request = concat([each("check ", "assess "), rest])
+  reply = reply_to(empty_forest, request) else panic("a request gets a reply")
   expect reply.find('\n') == reply.size - 1
   expect reply_to(empty_forest, reply) is none
 }

@@ -64,7 +64,8 @@ pub fn survey(forest: Forest, center: Point, reach: Length, period: Period) -> L
     calendar.turn_to(first)
     last = calendar.end_of_term(period.last)
     permits = Set.of(calendar.in_force.map(permit => permit.piece)).keys()
-    view = views.get(permits) else Ground { tile, permits, protected }.view(center, reach)
+    view = views.get(permits)
+      else Ground { tile, permits, protected: copy protected }.view(center, reach)
     views[permits] = view
     terms.push(Term { period: Period { first, last }, view })
     first = last + 1

@@ -11,7 +11,17 @@ spec fn is_tag(word: [u8]) -> Bool {
   1 <= word.size <= 64 and every byte in word { 33 <= byte <= 126 }
 }
 
-spec fn is_check(words: [[u8]]) -> Bool { words.size > 0 and words[0] == "check" }
+spec fn command_in(words: [[u8]]) -> Command? {
+  if words.size > 0 and words[0] == "check" { return :check }
+  if words.size > 0 and words[0] == "assess" { :assess } else { none }
+}
+
+spec fn largest_radius(command: Command) -> Int {
+  match command {
+    :check => 1_000_000_000
+    :assess => 10_000
+  }
+}
 
 // The words after the tag say exactly this stump, and nothing more.
 spec fn spells(fields: [[u8]], stump: Stump) -> Bool {
@@ -23,25 +33,33 @@ spec fn spells(fields: [[u8]], stump: Stump) -> Bool {
     and day_in(fields[4]) == stump.period.last
 }
 
-spec fn is_length(word: [u8], least: Int) -> Bool {
-  centimeters_in(word) is some(length) and least <= length <= 1_000_000_000
+// The words are a request of this kind, with a good tag, about this stump.
+spec fn asks(words: [[u8]], command: Command, stump: Stump) -> Bool {
+  command_in(words) == command
+    and words.size > 1
+    and is_tag(words[1])
+    and spells(words[2..], stump)
+    and stump.radius <= largest_radius(command)
 }
 
-// The first thing that's wrong with the words after the tag.
-spec fn fault_in(fields: [[u8]]) -> Refusal? {
-  if fields.size != 5 { return :bad_fields }
-  if not is_length(fields[0], -1_000_000_000) or not is_length(fields[1], -1_000_000_000) {
-    return :bad_position
-  }
+spec fn is_length(word: [u8], least: Int, most: Int) -> Bool {
+  centimeters_in(word) is some(length) and least <= length <= most
+}
 
-  if not is_length(fields[2], 0) { return :bad_radius }
+spec fn is_coordinate(word: [u8]) -> Bool { is_length(word, -1_000_000_000, 1_000_000_000) }
+
+// The first thing that's wrong with the words after the tag.
+spec fn fault_in(command: Command, fields: [[u8]]) -> Refusal? {
+  if fields.size != 5 { return :bad_fields }
+  if not is_coordinate(fields[0]) or not is_coordinate(fields[1]) { return :bad_position }
+  if not is_length(fields[2], 0, largest_radius(command)) { return :bad_radius }
   first = day_in(fields[3]) else return :bad_date
   last = day_in(fields[4]) else return :bad_date
   if last < first { :backward_period } else { none }
 }
 
-spec fn error_text(tag: [u8], refusal: Refusal) -> [u8] {
-  "error " + tag + " reason=" + refusal.name + " message=" + refusal.message + "\n"
+spec fn error_text(command: Command, tag: [u8], refusal: Refusal) -> [u8] {
+  "error " + tag + " reason=" + refusal.name + " message=" + refusal.message(command) + "\n"
 }
 
 spec fn side_text(depth: Int) -> [u8] {
