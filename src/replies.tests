@@ -54,9 +54,9 @@ fn distance_to_line(p: Spot, line: [Spot]) -> Int {
 
 const stump = Spot { x: 0, y: 0 }
 
-fn Shape.depth(self) -> Int {
-  distance = distance_to_line(stump, @rim + [@rim[0]])
-  if @has(stump) { distance } else { -distance }
+fn Shape.depth(self, p: Spot = stump) -> Int {
+  distance = distance_to_line(p, @rim + [@rim[0]])
+  if @has(p) { distance } else { -distance }
 }
 
 fn Stream.has(self, p: Spot) -> Bool { distance_to_line(p, @course) <= @buffer }
@@ -72,10 +72,13 @@ fn spots_within(radius: Int) -> List<Spot> {
   spots
 }
 
-fn Stream.depth(self) -> Int {
-  if not @has(stump) { return @buffer - distance_to_line(stump, @course) }
+fn Stream.depth(self, p: Spot = stump) -> Int {
+  if not @has(p) { return @buffer - distance_to_line(p, @course) }
   var radius = 0
-  while spots_within(radius + 1).all(spot => @has(spot)) { radius += 1 }
+  while spots_within(radius + 1).all(step => @has(Spot { x: p.x + step.x, y: p.y + step.y })) {
+    radius += 1
+  }
+
   radius
 }
 
@@ -159,6 +162,81 @@ fn World.expected_reply(self) -> Text {
 
 fn date(day: Int) -> Text { calendar.words().list()[day] }
 
+fn World.verdict(self, radius: Int, first: Int, last: Int) -> Text {
+  var outcomes = Set<Bool>()
+  for spot in spots_within(radius) {
+    for day in first..=last { outcomes.add(@allows(spot, day)) }
+  }
+
+  if outcomes.size == 2 {
+    "uncertain"
+  } else if outcomes.has(true) {
+    "permitted"
+  } else {
+    "prohibited"
+  }
+}
+
+fn World.standing(self, p: Spot) -> Text {
+  var days = 0
+  for day in @first..=@last {
+    if @allows(p, day) { days += 1 }
+  }
+
+  if days == 0 { "barred" } else if days == @last - @first + 1 { "allowed" } else { "mixed" }
+}
+
+// The calendar is too short for more than ten.
+fn World.runs(self) -> Text {
+  var runs = List<Text>(), start = @first
+  for day in @first..=@last {
+    verdict = @verdict(@radius, day, day)
+    if day < @last and @verdict(@radius, day + 1, day + 1) == verdict { continue }
+    runs.push("{date(start)}..{date(day)}:{verdict}")
+    start = day + 1
+  }
+
+  runs.join(",")
+}
+
+// No permit reaches this far, so the outermost of these are barred, like all that lie beyond.
+const nearest_first: List<Spot> = spots_within(75).sorted_by(p => (p.x * p.x + p.y * p.y, p.x, p.y))
+
+fn World.feature_at(self, p: Spot) -> Feature {
+  var found = List<Feature>()
+  for number, patch in @patches {
+    found.push(Feature { kind: "patch", number, depth: patch.depth(p), begins: -2 })
+  }
+
+  for number, stream in @streams {
+    found.push(Feature { kind: "stream", number, depth: stream.depth(p), begins: -1 })
+  }
+
+  for permit in @ranked_permits(@first, @last) {
+    found.push(Feature { ..permit, depth: @permits[permit.number].shape.depth(p) })
+  }
+
+  found.retain(feature => feature.depth.abs() <= 1)
+  found.sorted_by(feature => (feature.begins, feature.number))[0]
+}
+
+fn World.expected_assessment(self) -> Text {
+  position = @standing(stump)
+  start = "{@verdict(@radius, @first, @last)} s1 days={@runs()} position={position}"
+  if position == "mixed" { return "{start}\n" }
+  spot =
+    nearest_first.first_where(p => @standing(p) != position) else return "{start} settles=100.00\n"
+
+  var settles = 0
+  while not spots_within(settles + 1).has(spot) { settles += 1 }
+  expect @verdict(settles, @first, @last) != "uncertain"
+  expect @verdict(settles + 1, @first, @last) == "uncertain"
+
+  Feature { kind, number, .. } = @feature_at(spot)
+  place = "{meters(@origin.x + spot.x)},{meters(@origin.y + spot.y)}"
+  "{start} settles={meters(settles)} spot={place} feature={kind} name={kind} {number}\n"
+}
+
 fn World.json_points(self, spots: [Spot]) -> Text {
   pairs = spots.map(spot => "[{meters(@origin.x + spot.x)}, {meters(@origin.y + spot.y)}]")
   "[{pairs.join(", ")}]"
@@ -187,9 +265,13 @@ fn World.map_text(self) -> Text {
     """
 }
 
-fn World.request(self) -> Text {
+fn World.request(self, command: Str) -> Text {
   circle = "{meters(@origin.x)} {meters(@origin.y)} {meters(@radius)}"
-  "check s1 {circle} {date(@first)} {date(@last)}"
+  "{command} s1 {circle} {date(@first)} {date(@last)}"
+}
+
+fn World.reply(self, command: Str) -> Text {
+  protocol.reply_to(map_file.parse(@map_text()), @request(command)) else "no reply"
 }
 
 fn random_spot(edit rng: Rng, reach: Int) -> Spot {
@@ -238,7 +320,7 @@ fn random_world(seed: Int) -> World {
 
 // Returns the reply, once it has been compared with the model's, and with every spot and day.
 fn checked_reply(world: World) -> Text {
-  reply = protocol.reply_to(map_file.parse(world.map_text()), world.request()) else "no reply"
+  reply = world.reply("check")
   expect reply == world.expected_reply()
   if reply.starts_with("uncertain") { return reply }
   for spot in spots_within(world.radius) {
@@ -273,4 +355,82 @@ test "a few thousand worlds give each reason with each feature that it can have"
     "protected feature=stream",
     "wrong_dates feature=permit",
   ]
+}
+
+test "an assessment is the model's" (seed: Int) {
+  world = random_world(seed)
+  expect world.reply("assess") == world.expected_assessment()
+}
+
+test "a thousand worlds give each verdict with each position and feature that it can have" {
+  var seen = Set<Text>()
+  for seed in 0..1000 {
+    world = random_world(seed)
+    reply = world.reply("assess")
+    expect reply == world.expected_assessment()
+    words = reply.words().list()
+    seen.add("{words[0]} {words[3]} {words.get(6) else "alone"}")
+  }
+
+  for feature in ["feature=patch", "feature=stream", "feature=permit"] {
+    for start in [
+      "permitted position=allowed",
+      "uncertain position=allowed",
+      "uncertain position=barred",
+      "prohibited position=barred",
+    ] {
+      expect seen.has("{start} {feature}")
+    }
+  }
+
+  expect seen.has("uncertain position=mixed alone") and seen.has("prohibited position=barred alone")
+}
+
+fn verdict_in(reply: Str) -> Text { reply.cut(' ').0 }
+
+test "assess agrees with a certain check, and a larger radius adds only doubt" (seed: Int) {
+  var world = random_world(seed)
+  var previous: Text? = none
+  for radius in 0..12 {
+    world.radius = radius
+    (checked, assessed) = (verdict_in(world.reply("check")), verdict_in(world.reply("assess")))
+    expect checked == "uncertain" or checked == assessed
+    if previous is some(smaller) { expect assessed == "uncertain" or assessed == smaller }
+    previous = assessed
+  }
+}
+
+fn Shape.triangles(self) -> List<Shape> {
+  List.filled_by(@rim.size, i => Shape { ..self, rim: [@hub, @rim[i], @rim[(i + 1) % @rim.size]] })
+}
+
+test "cutting the features into pieces changes only the feature that an assessment names" (
+  seed: Int,
+) {
+  world = random_world(seed)
+  var cut = World { ..world, permits: [], patches: [], streams: [] }
+  for permit in world.permits {
+    for day in permit.first..=permit.last {
+      cut.permits += permit.shape.triangles().map(shape => Permit { shape, first: day, last: day })
+    }
+  }
+
+  for patch in world.patches { cut.patches += patch.triangles() }
+  for stream in world.streams {
+    for i in 1..stream.course.size {
+      cut.streams.push(Stream { ..stream, course: [stream.course[i - 1], stream.course[i]] })
+    }
+  }
+
+  expect cut.reply("assess").cut_text(" feature=").0
+    == world.reply("assess").cut_text(" feature=").0
+}
+
+test "reversing the points changes nothing in an assessment" (seed: Int) {
+  var turned = random_world(seed)
+  for edit permit in turned.permits { permit.shape.rim.reverse() }
+  for edit patch in turned.patches { patch.rim.reverse() }
+  for edit stream in turned.streams { stream.course.reverse() }
+
+  expect turned.reply("assess") == random_world(seed).reply("assess")
 }
