@@ -1,5 +1,6 @@
 #!/usr/bin/env python3
 """Runs the built server on a real socket, with a map of a million points and many handhelds."""
+import datetime
 import json
 import math
 import os
@@ -23,6 +24,18 @@ def with_hole(outline, hole):
     return outline + [outline[0], hole[0]] + hole[::-1]
 
 
+def adjoining_blocks():
+    """Returns two blocks that meet on a slanted line, each with a permit for each day of a year."""
+    x, y = EAST - 2000, NORTH
+    line = [[x - 300, y - 289.97], [x + 300, y + 290]]
+    days = (str(datetime.date(2026, 1, 1) + datetime.timedelta(i)) for i in range(365))
+    return [
+        {"name": name, "first_day": day, "last_day": day, "outline": line + [corner]}
+        for day in days
+        for name, corner in [("Upper", [x - 300, y + 290]), ("Lower", [x + 300, y - 290])]
+    ]
+
+
 def large_map():
     """Returns 5,000 cutting areas a kilometer apart. A stream runs between each two rows.
 
@@ -38,7 +51,8 @@ def large_map():
                 "outline": with_hole(ring(x, y, 400, 160), ring(x + 300, y, 20, 4)),
             }
             for i, (x, y) in enumerate(centers)
-        ],
+        ]
+        + adjoining_blocks(),
         "patches": [
             {"name": f"N{i}", "outline": ring(*center, 50, 20)} for i, center in enumerate(centers)
         ],
@@ -87,6 +101,47 @@ CASES = [
     ),
 ]
 
+# Each request's fields after its tag, the verdict, and the reply's fields after its tag.
+ASSESSMENTS = [
+    (
+        "498000 5400000 100 2026-01-01 2026-12-31",
+        "permitted",
+        "days=2026-01-01..2026-12-31:permitted position=allowed settles=100.00",
+    ),
+    (
+        "498000 5400000 100 0000-01-01 9999-12-31",
+        "uncertain",
+        "days=0000-01-01..2025-12-31:prohibited,2026-01-01..2026-12-31:permitted,"
+        "2027-01-01..9999-12-31:prohibited position=mixed",
+    ),
+    (
+        "500100 5400000 10 2026-06-01 2026-06-30",
+        "permitted",
+        "days=2026-06-01..2026-06-30:permitted position=allowed settles=49.99"
+        " spot=500050.00,5400000.00 feature=patch name=N0",
+    ),
+    (
+        "10000000 -10000000 100 0000-01-01 9999-12-31",
+        "prohibited",
+        "days=0000-01-01..9999-12-31:prohibited position=barred settles=100.00",
+    ),
+]
+
+
+def assess_each(port):
+    """Returns the time that the slowest took."""
+    slowest = 0
+    with socket.socket(socket.AF_INET, socket.SOCK_DGRAM) as handheld:
+        handheld.settimeout(30)
+        handheld.connect(("127.0.0.1", port))
+        for request, verdict, fields in ASSESSMENTS:
+            sent = time.monotonic()
+            handheld.send(f"assess a {request}".encode())
+            reply = handheld.recv(1024).decode()
+            slowest = max(slowest, time.monotonic() - sent)
+            assert reply == f"{verdict} a {fields}\n", (request, reply)
+    return slowest
+
 
 def ask_all_at_once(port):
     waiting = []
@@ -128,6 +183,9 @@ try:
     count = ask_all_at_once(port)
     each_ms = (time.monotonic() - ready) / count * 1000
     print(f"started in {ready - started:.1f} s, and took {each_ms:.1f} ms for each answer")
+    slowest = assess_each(port)
+    print(f"the slowest assessment took {slowest * 1000:.0f} ms")
+    assert slowest < 1
     send_oversized(port)
     server.terminate()
     assert server.wait(10) == 0
