@@ -6,8 +6,7 @@ import ./ground { Spot, View }
 import ./terms { Term, survey }
 import ./verdict { Kind, Stump, Verdict }
 
-// 100 m. Nothing farther from the stump is looked at.
-pub const max_radius = 10_000
+pub const max_radius = ground.max_reach
 
 // A spot is allowed on every day of the period, barred on every day, or neither.
 pub type Standing = allowed | barred | mixed

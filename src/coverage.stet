@@ -9,6 +9,8 @@ pub spec fn Tile.has(self, spot: Point) -> Bool {
   @low.x <= spot.x <= @high.x and @low.y <= spot.y <= @high.y
 }
 
+pub spec fn Tile.holds(self, other: Tile) -> Bool { @has(other.low) and @has(other.high) }
+
 // It stops at the limits of the grid, since there are no spots beyond them.
 pub fn Tile.around(center: Point, radius: Length) -> Tile {
   claim every spot: Point {
@@ -69,7 +71,7 @@ fn Tile.is_covered(self, center: Point, radius: Length, edges: [Edge], buffer: L
   proof probe_is_nearest(self, center, radius)
   if squared_length(center, probe) > radius * radius { return true }
 
-  proof probe_settles_tile(self, probe, buffer)
+  proof probe_settles_tile(self, probe, @span(), buffer)
   nearby = edges.filter(edge => edge.is_near(probe, buffer + @span()))
   prove @has(probe) and is_within(probe, center, radius)
 

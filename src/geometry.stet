@@ -3,6 +3,7 @@
 
 part coverage, pieces
 part proofs/borders, proofs/distances, proofs/circles, proofs/reversal, proofs/tiles
+part proofs/cutting
 
 // 10,000 km, which is as far as a UTM northing goes. It also keeps a squared distance in an Int.
 pub const max_coordinate = 1_000_000_000
@@ -149,6 +150,7 @@ pub fn Outline.new(take corners: List<Point>) -> Outline {
   counts = count_each(edges)
   proof ring_edges_leave_corners(corners)
   on_border = edges.map(edge => (counts.get(edge) else 0) > (counts.get(edge.back()) else 0))
+  prove every i, edge in edges { on_border[i] == is_border(edges, edge) }
   Outline { corners, on_border }
 }
 

@@ -7,6 +7,18 @@ part of geometry
 type Fill = turns(Int) | buffer(Length)
 
 pub type Piece { pub readonly tile: Tile, edges: List<Edge>, fill: Fill }
+  claim if @fill is :turns(turns) { is_steady(turns, @edges, @tile) }
+
+// This means nothing for a spot outside the piece's tile.
+pub spec fn Piece.covers(self, spot: Point) -> Bool {
+  opaque
+
+  match @fill {
+    :turns(turns) =>
+      turns + total_drift(@edges, @tile.low, spot) != 0 or is_near_any(spot, @edges, 0)
+    :buffer(buffer) => is_near_any(spot, @edges, buffer)
+  }
+}
 
 // Whether the edge passes wholly to one side of the tile.
 fn Edge.misses(self, tile: Tile) -> Bool {
@@ -23,6 +35,8 @@ fn Edge.misses(self, tile: Tile) -> Bool {
 // What the edge adds to the turns around someone who walks east or west from `start`, and then
 // north or south to `end`. It's 0 unless the walk meets the edge.
 fn Edge.turns_gained(self, start: Point, end: Point) -> Int {
+  claim result == drift(self, start, end)
+
   crossing(end, @from, @to)
     - crossing(start, @from, @to)
     - (passing(@to, start, end) - passing(@from, start, end))
@@ -35,14 +49,23 @@ fn passing(corner: Point, start: Point, end: Point) -> Int {
 }
 
 fn turns_after_walk(turns: Int, edges: [Edge], start: Point, end: Point) -> Int {
+  proved require (turns + total_drift(edges, start, end)).abs() <= max_turns
+  claim result == turns + total_drift(edges, start, end)
+
   var gained = 0
-  for edge in edges { gained += edge.turns_gained(start, end) }
+  for i, edge in edges {
+    invariant gained == total_drift(edges[..i], start, end)
+
+    gained += edge.turns_gained(start, end)
+  }
 
   turns + gained
 }
 
-// Its answer means nothing for a spot outside the tile.
 pub fn Piece.has(self, spot: Point) -> Bool {
+  proved require @tile.has(spot)
+  claim result == @covers(spot)
+
   match @fill {
     :turns(turns) => turns_after_walk(turns, @edges, @tile.low, spot) != 0
       or @edges.any(edge => edge.is_near(spot, 0))
@@ -51,21 +74,50 @@ pub fn Piece.has(self, spot: Point) -> Bool {
 }
 
 // With no edges, a piece has all of its tile's spots or none.
-pub fn Piece.is_full(self) -> Bool { @edges.is_empty() and @has(@tile.low) }
+pub fn Piece.is_full(self) -> Bool {
+  claim if result {
+    every spot: Point { @covers(spot) }
+  }
 
-pub fn Piece.is_blank(self) -> Bool { @edges.is_empty() and not @has(@tile.low) }
+  @edges.is_empty() and @has(@tile.low)
+}
+
+pub fn Piece.is_blank(self) -> Bool {
+  claim if result {
+    every spot: Point { not @covers(spot) }
+  }
+
+  @edges.is_empty() and not @has(@tile.low)
+}
 
 pub fn Outline.piece(self, tile: Tile) -> Piece {
+  claim result.tile == tile
+  claim every spot: Point {
+    if tile.has(spot) { result.covers(spot) == @has(spot) }
+  }
+
   nearby = edges_around(@corners).filter(edge => not edge.misses(tile))
   counts = count_each(nearby)
   edges = nearby.filter(edge => (counts.get(edge) else 0) != (counts.get(edge.back()) else 0))
+  proof filter_same(
+    nearby,
+    edge => (counts.get(edge) else 0) != (counts.get(edge.back()) else 0),
+    edge => not is_retraced(nearby, edge),
+  )
+  proof border_settles_tile(self, tile, nearby, edges)
   Piece { tile, edges, fill: :turns(@winding(tile.low)) }
 }
 
 fn strip_piece(edges: [Edge], buffer: Length, tile: Tile) -> Piece {
+  claim result.tile == tile
+  claim every spot: Point {
+    if tile.has(spot) { result.covers(spot) == is_near_any(spot, edges, buffer) }
+  }
+
   Tile { low, high } = tile
   middle = Point { x: low.x + (high.x - low.x) / 2, y: low.y + (high.y - low.y) / 2 }
   reach = (high.x - middle.x) + (high.y - middle.y)
+  proof probe_settles_tile(tile, middle, reach, buffer)
   nearby = edges.filter(edge => edge.is_near(middle, buffer + reach))
   if nearby.any(edge => edge.is_near(middle, buffer - reach)) {
     return Piece { tile, edges: [], fill: :turns(1) }
@@ -74,10 +126,24 @@ fn strip_piece(edges: [Edge], buffer: Length, tile: Tile) -> Piece {
   Piece { tile, edges: nearby, fill: :buffer(buffer) }
 }
 
-pub fn Strip.piece(self, tile: Tile) -> Piece { strip_piece(@edges(), @buffer, tile) }
+pub fn Strip.piece(self, tile: Tile) -> Piece {
+  claim result.tile == tile
+  claim every spot: Point {
+    if tile.has(spot) { result.covers(spot) == @has(spot) }
+  }
 
-// `tile` is a part of this piece's own.
+  strip_piece(@edges(), @buffer, tile)
+}
+
 pub fn Piece.cut_to(self, tile: Tile) -> Piece {
+  proved require @tile.holds(tile)
+  claim result.tile == tile
+  claim every spot: Point {
+    if tile.has(spot) { result.covers(spot) == @covers(spot) }
+  }
+
+  proof missing_edges_add_nothing(@edges, tile)
+
   match @fill {
     :turns(turns) => Piece {
       tile,

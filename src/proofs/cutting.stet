@@ -1,0 +1,202 @@
+// Why a piece has the same spots in its tile as the shape that it was cut from.
+part of geometry
+
+// No outline has more corners than this.
+const max_turns = 1 << 56
+
+spec fn total_drift(edges: [Edge], start: Point, end: Point) -> Int {
+  edges.sum(edge => drift(edge, start, end))
+}
+
+// The turns at a spot of the tile come out the same if the walk goes by way of another spot.
+spec fn is_steady(turns: Int, edges: [Edge], tile: Tile) -> Bool {
+  (every spot: Point {
+    if tile.has(spot) {
+      (turns + total_drift(edges, tile.low, spot)).abs() <= max_turns
+    }
+  })
+    and every via: Point, spot: Point {
+      if tile.has(via) and tile.has(spot) {
+        total_drift(edges, via, spot)
+          == total_drift(edges, tile.low, spot) - total_drift(edges, tile.low, via)
+      }
+    }
+}
+
+spec fn is_on_line_between(p: Point, a: Point, b: Point) -> Bool {
+  leftward(p, a, b) == 0 and straddles(a.x - p.x, b.x - p.x) and straddles(a.y - p.y, b.y - p.y)
+}
+
+proof fn no_length_is_no_step(dx: Int, dy: Int) {
+  require square(dx) + square(dy) <= 0
+  claim dx == 0 and dy == 0
+}
+
+proof fn share_is_between(p: Point, a: Point, b: Point, share: Share) {
+  require is_near_at(p, a, b, share, 0)
+  claim is_on_line_between(p, a, b)
+
+  (t, w) = (share.part, share.whole)
+  no_length_is_no_step(w * (p.x - a.x) - t * (b.x - a.x), w * (p.y - a.y) - t * (b.y - a.y))
+  prove w * leftward(p, a, b) == 0
+  prove straddles(a.x - p.x, b.x - p.x)
+  prove straddles(a.y - p.y, b.y - p.y)
+}
+
+proof fn product_is_between(factor: Int, low: Int, n: Int, high: Int) {
+  require low <= n <= high
+  claim if factor > 0 {
+    factor * low <= factor * n <= factor * high
+  } else {
+    factor * high <= factor * n <= factor * low
+  }
+}
+
+proof fn edge_stays_in_its_box(p: Point, a: Point, b: Point) {
+  claim if is_near_edge(p, a, b, 0) { is_on_line_between(p, a, b) }
+
+  prove every share: Share {
+    if is_near_at(p, a, b, share, 0) { is_on_line_between(p, a, b) }
+  } by {
+    share_is_between(p, a, b, share)
+  }
+}
+
+proof fn missing_edge_is_to_one_side(edge: Edge, tile: Tile, p: Point, q: Point) {
+  require edge.misses(tile), tile.has(p), tile.has(q)
+
+  spec (a, b) = (edge.from, edge.to)
+  claim max(a.x, b.x) < tile.low.x
+    or min(a.x, b.x) > tile.high.x
+    or max(a.y, b.y) < tile.low.y
+    or min(a.y, b.y) > tile.high.y
+    or not straddles(leftward(p, a, b), leftward(q, a, b))
+
+  Tile { low, high } = tile
+  product_is_between(b.x - a.x, low.y - a.y, p.y - a.y, high.y - a.y)
+  product_is_between(b.y - a.y, low.x - a.x, p.x - a.x, high.x - a.x)
+  product_is_between(b.x - a.x, low.y - a.y, q.y - a.y, high.y - a.y)
+  product_is_between(b.y - a.y, low.x - a.x, q.x - a.x, high.x - a.x)
+}
+
+proof fn missing_edge_adds_nothing(edge: Edge, tile: Tile, start: Point, end: Point) {
+  require edge.misses(tile), tile.has(start), tile.has(end)
+  claim drift(edge, start, end) == 0
+  claim not is_near_edge(end, edge.from, edge.to, 0)
+
+  (a, b) = if edge.from.x <= edge.to.x { (edge.from, edge.to) } else { (edge.to, edge.from) }
+  turn = Point { x: end.x, y: start.y }
+  missing_edge_is_to_one_side(edge, tile, start, turn)
+  missing_edge_is_to_one_side(edge, tile, turn, end)
+  prove crossing(turn, a, b) == crossing(start, a, b)
+  prove if a.x <= end.x < b.x { not straddles(leftward(turn, a, b), leftward(end, a, b)) }
+  crossing_by_quarter(turn, a, b)
+  crossing_by_quarter(end, a, b)
+  prove drift(Edge { from: a, to: b }, start, end) == 0
+  way_back_undoes_drift(edge, start, end)
+  edge_stays_in_its_box(end, edge.from, edge.to)
+}
+
+proof fn dropped_zeros_keep_sum(edges: [Edge], keeps: fn(Edge) -> Bool, f: fn(Edge) -> Int) {
+  require every edge in edges { keeps(edge) or f(edge) == 0 }
+  claim edges.filter(keeps).sum(f) == edges.sum(f)
+}
+
+proof fn missing_edges_add_nothing(edges: [Edge], tile: Tile) {
+  spec nearby = edges.filter(edge => not edge.misses(tile))
+  claim every start: Point, end: Point {
+    if tile.has(start) and tile.has(end) {
+      total_drift(nearby, start, end) == total_drift(edges, start, end)
+    }
+  } by {
+    prove every edge in edges {
+      if edge.misses(tile) { drift(edge, start, end) == 0 }
+    } by {
+      missing_edge_adds_nothing(edge, tile, start, end)
+    }
+
+    dropped_zeros_keep_sum(edges, edge => not edge.misses(tile), edge => drift(edge, start, end))
+  }
+
+  claim every spot: Point, edge: Edge {
+    if tile.has(spot) and edge.misses(tile) { not is_near_edge(spot, edge.from, edge.to, 0) }
+  } by {
+    missing_edge_adds_nothing(edge, tile, spot, spot)
+  }
+}
+
+spec fn is_retraced(edges: [Edge], edge: Edge) -> Bool {
+  edges.count_of(edge) == edges.count_of(edge.back())
+}
+
+proof fn sum_in_two_parts(edges: [Edge], is_first: fn(Edge) -> Bool, f: fn(Edge) -> Int) {
+  claim edges.sum(f)
+    == edges.filter(is_first).sum(f) + edges.filter(edge => not is_first(edge)).sum(f)
+}
+
+proof fn filter_keeps_counts(edges: [Edge], keeps: fn(Edge) -> Bool) {
+  claim every edge: Edge {
+    edges.filter(keeps).count_of(edge) == if keeps(edge) { edges.count_of(edge) } else { 0 }
+  }
+}
+
+proof fn retraced_edges_add_nothing(edges: [Edge], start: Point, end: Point) {
+  claim total_drift(edges.filter(edge => not is_retraced(edges, edge)), start, end)
+    == total_drift(edges, start, end)
+
+  filter_keeps_counts(edges, edge => is_retraced(edges, edge))
+  retraced_edges_cancel(edges.filter(edge => is_retraced(edges, edge)), start, end)
+  sum_in_two_parts(edges, edge => is_retraced(edges, edge), edge => drift(edge, start, end))
+}
+
+proof fn way_back_misses_too(edge: Edge, tile: Tile) {
+  claim edge.back().misses(tile) == edge.misses(tile)
+}
+
+proof fn crossings_are_few(p: Point, path: [Point], count: Int) {
+  require count >= 1
+  claim crossings(p, path, count).abs() < count
+}
+
+proof fn border_settles_tile(outline: Outline, tile: Tile, nearby: [Edge], kept: [Edge]) {
+  spec ring = ring_edges(outline.corners)
+
+  require nearby == ring.filter(edge => not edge.misses(tile))
+  require kept == nearby.filter(edge => not is_retraced(nearby, edge))
+
+  claim every start: Point, end: Point {
+    if tile.has(start) and tile.has(end) {
+      total_drift(kept, start, end) == outline.turns(end) - outline.turns(start)
+    }
+  } by {
+    ring_drift(outline, start, end)
+    retraced_edges_add_nothing(nearby, start, end)
+  }
+
+  claim every spot: Point { outline.turns(spot).abs() <= max_turns } by {
+    crossings_are_few(spot, outline.corners, outline.corners.size)
+  }
+
+  claim every spot: Point {
+    if tile.has(spot) { is_near_any(spot, kept, 0) == outline.is_near(spot, 0) }
+  } by {
+    prove every edge in kept {
+      if is_near_edge(spot, edge.from, edge.to, 0) { outline.is_near(spot, 0) }
+    } by {
+      near_both_ways(spot, edge.from, edge.to, 0)
+      prove is_border(ring, edge) or is_border(ring, edge.back())
+    }
+
+    prove every edge: Edge {
+      if is_border(ring, edge) and is_near_edge(spot, edge.from, edge.to, 0) { kept.has(edge) }
+    }
+  }
+
+  missing_edges_add_nothing(ring, tile)
+  filter_keeps_counts(ring, edge => not edge.misses(tile))
+  prove every edge: Edge {
+    if not edge.misses(tile) { is_retraced(nearby, edge) == is_retraced(ring, edge) }
+  } by {
+    way_back_misses_too(edge, tile)
+  }
+}
