@@ -57,6 +57,10 @@ pub spec fn Ground.is_open(self, p: Point) -> Bool {
   any_covers(@permits, p) and not any_covers(@protected, p)
 }
 
+pub spec fn Ground.allows_spot(self, spot: Spot) -> Bool {
+  spot.is_on_grid() and @is_open(spot.nearest_on_grid())
+}
+
 // Whether the center is allowed, and the nearest spot within reach of which the opposite is true.
 pub data View { is_allowed: Bool, nearest_unlike: Spot? }
 
@@ -181,11 +185,7 @@ fn nearest_off_grid(center: Point, reach: Length) -> Spot? {
 
 pub fn Ground.view(self, center: Point, reach: Length) -> View {
   proved require @is_cut() and @tile == Tile.around(center, reach)
-  claim result.is_right(
-    center,
-    reach,
-    spot => spot.is_on_grid() and @is_open(spot.nearest_on_grid()),
-  )
+  claim result.is_right(center, reach, spot => @allows_spot(spot))
 
   proof circle_is_in_tile(center, reach)
 
