@@ -3,7 +3,7 @@
 
 part coverage, pieces
 part proofs/borders, proofs/distances, proofs/circles, proofs/reversal, proofs/tiles
-part proofs/cutting
+part proofs/cutting, proofs/grid_limits
 
 // 10,000 km, which is as far as a UTM northing goes. It also keeps a squared distance in an Int.
 pub const max_coordinate = 1_000_000_000

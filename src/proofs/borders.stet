@@ -32,8 +32,10 @@ spec fn drift(edge: Edge, center: Point, spot: Point) -> Int {
     - (swept(edge.to, center, spot) - swept(edge.from, center, spot))
 }
 
-proof fn way_back_undoes_drift(edge: Edge, center: Point, spot: Point) {
-  claim drift(edge.back(), center, spot) == -drift(edge, center, spot)
+proof fn way_back_undoes_drift(center: Point, spot: Point) {
+  claim every edge: Edge {
+    drift(edge.back(), center, spot) == -drift(edge, center, spot)
+  }
 }
 
 proof fn path_drift(path: [Point], count: Int, center: Point, spot: Point) {
@@ -55,25 +57,26 @@ proof fn ring_drift(outline: Outline, center: Point, spot: Point) {
 }
 
 // Takes away one edge at a time, or else an edge and its way back.
-proof fn retraced_edges_cancel(edges: [Edge], center: Point, spot: Point) {
+proof fn retraced_edges_cancel(edges: [Edge], gain: fn(Edge) -> Int) {
+  require every edge: Edge { gain(edge.back()) == -gain(edge) }
   require every edge: Edge {
-    if is_border(edges, edge) { drift(edge, center, spot) == 0 }
+    if is_border(edges, edge) { gain(edge) == 0 }
   }
 
-  claim edges.sum(edge => drift(edge, center, spot)) == 0
+  claim edges.sum(gain) == 0
   decreases edges.size
 
   if edges.last() is some(last) {
     rest = edges[..edges.size - 1]
-    way_back_undoes_drift(last, center, spot)
-    if drift(last, center, spot) == 0 {
-      retraced_edges_cancel(rest, center, spot)
+    prove gain(last.back()) == -gain(last)
+    if gain(last) == 0 {
+      retraced_edges_cancel(rest, gain)
     } else {
       prove not is_border(edges, last) and rest.count_of(last.back()) > 0
       if rest.find(last.back()) is some(at) {
-        sum_without(rest, at, edge => drift(edge, center, spot))
+        sum_without(rest, at, gain)
         prove every edge: Edge { is_border(rest.without(at), edge) == is_border(edges, edge) }
-        retraced_edges_cancel(rest.without(at), center, spot)
+        retraced_edges_cancel(rest.without(at), gain)
       }
     }
   }

@@ -222,7 +222,8 @@ pub proof fn outline_depth_settles_circle(
       edge_after_walk(center, spot, radius, edge.from, edge.to)
     }
 
-    retraced_edges_cancel(edges, center, spot)
+    way_back_undoes_drift(center, spot)
+    retraced_edges_cancel(edges, edge => drift(edge, center, spot))
     ring_drift(outline, center, spot)
 
     // The walk steps over no border, and the other edges cancel.

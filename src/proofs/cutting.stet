@@ -93,7 +93,7 @@ proof fn missing_edge_adds_nothing(edge: Edge, tile: Tile, start: Point, end: Po
   crossing_by_quarter(turn, a, b)
   crossing_by_quarter(end, a, b)
   prove drift(Edge { from: a, to: b }, start, end) == 0
-  way_back_undoes_drift(edge, start, end)
+  way_back_undoes_drift(start, end)
   edge_stays_in_its_box(end, edge.from, edge.to)
 }
 
@@ -145,7 +145,11 @@ proof fn retraced_edges_add_nothing(edges: [Edge], start: Point, end: Point) {
     == total_drift(edges, start, end)
 
   filter_keeps_counts(edges, edge => is_retraced(edges, edge))
-  retraced_edges_cancel(edges.filter(edge => is_retraced(edges, edge)), start, end)
+  way_back_undoes_drift(start, end)
+  retraced_edges_cancel(
+    edges.filter(edge => is_retraced(edges, edge)),
+    edge => drift(edge, start, end),
+  )
   sum_in_two_parts(edges, edge => is_retraced(edges, edge), edge => drift(edge, start, end))
 }
 
