@@ -1,9 +1,11 @@
 // Assesses a stump against the whole map. It goes by spots, so features join wherever they meet.
 
-import ./forest { Forest, Period, Permit }
+part proofs/spots, proofs/views
+
+import ./forest { Forest, Patch, Period, Permit, Stream }
 import ./geometry { Length, Point }
 import ./ground { Spot, View }
-import ./terms { Term, survey }
+import ./terms { Term, allows, are_in_order, survey }
 import ./verdict { Kind, Stump, Verdict }
 
 pub const max_radius = ground.max_reach
@@ -38,8 +40,19 @@ fn verdict_of(view: View, stump: Stump) -> Verdict {
 }
 
 fn runs_of(terms: [Term], stump: Stump) -> List<Run> {
+  proved require are_in_order(terms, stump.period.first, stump.period.last + 1)
+  claim are_runs(result, stump.period.first, stump.period.last + 1)
+  claim every run in result { is_made_of(run, terms, stump) }
+
   var runs = List<Run>()
-  for term in terms {
+  for i, term in terms {
+    invariant are_runs(
+      runs,
+      stump.period.first,
+      if i == 0 { Int(stump.period.first) } else { terms[i - 1].period.last + 1 },
+    )
+    invariant every made in runs { is_made_of(made, terms, stump) }
+
     verdict = verdict_of(term.view, stump)
     if runs.last() is some(run) and run.verdict == verdict {
       runs[runs.size - 1].period = Period { first: run.period.first, last: term.period.last }
@@ -57,6 +70,11 @@ fn position_in(terms: [Term]) -> Standing {
 }
 
 fn nearest_unlike(terms: [Term], center: Point) -> Spot? {
+  claim result is none or any term in terms { term.view.nearest_unlike == result }
+  claim every term in terms {
+    if term.view.nearest_unlike is some(spot) { not spot.is_nearer(center, result) }
+  }
+
   var best: Spot? = none
   for term in terms {
     if term.view.nearest_unlike is some(spot) and spot.is_nearer(center, best) { best = spot }
@@ -66,7 +84,10 @@ fn nearest_unlike(terms: [Term], center: Point) -> Spot? {
 }
 
 // The feature to name, of those whose edge is within a centimeter of the spot.
-fn feature_at(forest: Forest, spot: Spot, period: Period) -> Feature? {
+fn feature_at(forest: Forest, spot: Spot, period: Period) -> Feature {
+  proved require is_by_feature(forest, spot, period)
+  claim is_right_feature(forest, spot, period, result)
+
   // A spot that's off the grid is a whole centimeter from the nearest that can be measured.
   (p, slack) = (spot.nearest_on_grid(), if spot.is_on_grid() { 1 } else { 0 })
   if forest.patches.first_where(patch => patch.outline.depth(p).abs() <= slack) is some(patch) {
@@ -77,30 +98,71 @@ fn feature_at(forest: Forest, spot: Spot, period: Period) -> Feature? {
     return Feature { kind: :stream, name: stream.name }
   }
 
-  var earliest: read Permit? = none
-  for permit in forest.permits {
+  var earliest: Int? = none
+  for i, permit in forest.permits {
+    invariant match earliest {
+      some(chosen) => is_earliest(forest.permits, chosen, i, spot, period)
+      none => every j in 0..i { not is_by_permit(spot, forest.permits[j], period) }
+    }
+
     if not permit.period.overlaps(period) or permit.outline.depth(p).abs() > slack { continue }
-    if earliest is some(rival) and rival.period.first <= permit.period.first { continue }
-    earliest = permit
+    if earliest is some(j) and forest.permits[j].period.first <= permit.period.first { continue }
+    earliest = i
   }
 
-  Feature { kind: :permit, name: (try earliest).name }
+  chosen = earliest else panic("a standing changes only at an edge")
+  Feature { kind: :permit, name: forest.permits[chosen].name }
+}
+
+fn largest_radius_short_of(squared_distance: Int) -> Length {
+  require 0 < squared_distance <= max_radius * max_radius
+  claim result < max_radius
+  claim every radius: Length { (radius <= result) == (radius * radius < squared_distance) }
+
+  (squared_distance - 1).isqrt()
 }
 
 pub fn assess(forest: Forest, stump: Stump) -> Assessment {
   require stump.radius <= max_radius
+  claim result.verdict == right_verdict(forest, stump.center, stump.radius, stump.period)
+  claim are_right_runs(forest, stump, result.runs)
+  claim result.position == standing(forest, Spot.at(stump.center), stump.period)
+
+  // `settles` is the largest radius up to 100 m with a certain verdict.
+  claim (result.settles is none) == (result.position is :mixed)
+  claim if result.settles is some(most) {
+    is_largest_certain(forest, stump.center, most, stump.period)
+  }
+
+  claim (result.limit is not none) == (result.settles is some(most) and most < 10_000)
+  claim if result.limit is some(limit) {
+    is_nearest_to_differ(forest, limit.spot, stump.center, stump.period)
+      and is_right_feature(forest, limit.spot, stump.period, limit.feature)
+  }
 
   Stump { center, period, .. } = stump
   terms = survey(forest, center, max_radius, period)
   runs = runs_of(terms, stump)
+  prove every term in terms {
+    is_always(forest, center, stump.radius, term.period, verdict_of(term.view, stump))
+  } by {
+    view_gives_verdict(forest, stump, term)
+  }
+
+  proof runs_give_verdict(forest, stump, runs)
+  proof views_give_position(forest, center, period, terms)
   verdict = if runs.size == 1 { runs[0].verdict } else { Verdict.uncertain }
   position = position_in(terms)
   if position is :mixed { return Assessment { verdict, runs, position } }
 
+  proof views_give_spot(forest, center, period, terms)
+  proof spot_settles_each_radius(forest, nearest_unlike(terms, center), center, period)
   spot = nearest_unlike(terms, center)
     else return Assessment { verdict, runs, position, settles: max_radius }
 
-  feature = feature_at(forest, spot, period) else panic("a standing changes only at an edge")
-  settles = (spot.squared_distance(center) - 1).isqrt()
+  proof standing_changes_at_an_edge(forest, spot, center, period)
+  proof ground.spot_on_the_way_is_nearer(center, Spot.at(center), spot)
+  feature = feature_at(forest, spot, period)
+  settles = largest_radius_short_of(spot.squared_distance(center))
   Assessment { verdict, runs, position, settles, limit: Limit { spot, feature } }
 }

@@ -7,7 +7,7 @@ proof fn shorter_has_smaller_square(part: Int, whole: Int) {
 
 spec fn is_between(n: Int, one: Int, other: Int) -> Bool { one <= n <= other or other <= n <= one }
 
-proof fn spot_on_the_way_is_nearer(center: Point, spot: Spot, far: Spot) {
+pub proof fn spot_on_the_way_is_nearer(center: Point, spot: Spot, far: Spot) {
   claim if spot != far
       and is_between(spot.x, center.x, far.x)
       and is_between(spot.y, center.y, far.y) {
