@@ -1,12 +1,12 @@
 // Assesses a stump against the whole map. It goes by spots, so features join wherever they meet.
 
-part proofs/spots, proofs/views
+part proofs/spots, proofs/views, proofs/assessment_rules
 
 import ./forest { Forest, Patch, Period, Permit, Stream }
 import ./geometry { Length, Point }
 import ./ground { Spot, View }
 import ./terms { Term, allows, are_in_order, survey }
-import ./verdict { Kind, Stump, Verdict }
+import ./verdict { Kind, Stump, Verdict, judge }
 
 pub const max_radius = ground.max_reach
 

@@ -142,15 +142,23 @@ fn count_each(edges: [Edge]) -> Map<Edge, Int> {
   counts
 }
 
-pub fn Outline.new(take corners: List<Point>) -> Outline {
-  require corners.size >= 3
-  claim result.corners == corners
+fn border_marks(corners: [Point]) -> List<Bool> {
+  claim result.size == corners.size
+  claim every i in 0..corners.size {
+    result[i] == is_border(ring_edges(corners), edge_from(corners, i))
+  }
 
   edges = edges_around(corners)
   counts = count_each(edges)
   proof ring_edges_leave_corners(corners)
-  on_border = edges.map(edge => (counts.get(edge) else 0) > (counts.get(edge.back()) else 0))
-  prove every i, edge in edges { on_border[i] == is_border(edges, edge) }
+  edges.map(edge => (counts.get(edge) else 0) > (counts.get(edge.back()) else 0))
+}
+
+pub fn Outline.new(take corners: List<Point>) -> Outline {
+  require corners.size >= 3
+  claim result.corners == corners
+
+  on_border = border_marks(corners)
   Outline { corners, on_border }
 }
 

@@ -58,51 +58,84 @@ spec fn is_same_either_way(one: [Point], other: [Point]) -> Bool {
   other == one or other == one.reversed()
 }
 
-// Rule 5, for any choice of the outlines and courses, and for every part of the answer.
-pub proof fn reversal_changes_nothing(one: Forest, other: Forest, stump: Stump) {
-  require other.permits.size == one.permits.size
-  require other.patches.size == one.patches.size
-  require other.streams.size == one.streams.size
-  require every i, permit in one.permits {
-    other.permits[i].name == permit.name
-      and other.permits[i].period == permit.period
-      and is_same_either_way(permit.outline.corners, other.permits[i].outline.corners)
-  }
+// They differ only in the direction of some outlines and courses.
+pub spec fn is_reversal(one: Forest, other: Forest) -> Bool {
+  other.permits.size == one.permits.size
+    and other.patches.size == one.patches.size
+    and other.streams.size == one.streams.size
+    and (every i, permit in one.permits {
+      other.permits[i].name == permit.name
+        and other.permits[i].period == permit.period
+        and is_same_either_way(permit.outline.corners, other.permits[i].outline.corners)
+    })
+    and (every i, patch in one.patches {
+      other.patches[i].name == patch.name
+        and is_same_either_way(patch.outline.corners, other.patches[i].outline.corners)
+    })
+    and (every i, stream in one.streams {
+      other.streams[i].name == stream.name
+        and other.streams[i].strip.buffer == stream.strip.buffer
+        and is_same_either_way(stream.strip.course, other.streams[i].strip.course)
+    })
+}
 
-  require every i, patch in one.patches {
-    other.patches[i].name == patch.name
-      and is_same_either_way(patch.outline.corners, other.patches[i].outline.corners)
-  }
-
-  require every i, stream in one.streams {
-    other.streams[i].name == stream.name
-      and other.streams[i].strip.buffer == stream.strip.buffer
-      and is_same_either_way(stream.strip.course, other.streams[i].strip.course)
-  }
-
-  claim judge(other, stump) == judge(one, stump)
-
-  center = stump.center
-  prove every i, permit in one.permits {
+pub proof fn reversal_keeps_depths(one: Forest, other: Forest, center: Point) {
+  require is_reversal(one, other)
+  claim every i, permit in one.permits {
     other.permits[i].outline.depth(center) == permit.outline.depth(center)
   } by {
     geometry.reversal_keeps_outline_depth(permit.outline, other.permits[i].outline, center)
   }
 
-  prove every i, patch in one.patches {
+  claim every i, patch in one.patches {
     other.patches[i].outline.depth(center) == patch.outline.depth(center)
   } by {
     geometry.reversal_keeps_outline_depth(patch.outline, other.patches[i].outline, center)
   }
 
-  prove every i, stream in one.streams {
+  claim every i, stream in one.streams {
     other.streams[i].strip.depth(center) == stream.strip.depth(center)
   } by {
     if other.streams[i].strip != stream.strip {
       geometry.reversal_keeps_strip_depth(stream.strip, other.streams[i].strip, center)
     }
   }
+}
 
+// A shape has a spot exactly when the spot's depth isn't negative.
+proof fn depths_say_what_is_allowed(forest: Forest, spot: Point) {
+  claim every permit in forest.permits {
+    permit.outline.has(spot) == (permit.outline.depth(spot) >= 0)
+  }
+
+  claim every patch in forest.patches {
+    patch.outline.has(spot) == (patch.outline.depth(spot) >= 0)
+  }
+
+  claim every stream in forest.streams {
+    stream.strip.has(spot) == (stream.strip.depth(spot) >= 0)
+  } by {
+    geometry.strip_depth_settles_circle(stream.strip, spot, 0, spot)
+    prove stream.strip.has_circle(spot, 0) == (stream.strip.depth(spot) >= 0)
+  }
+}
+
+pub proof fn reversal_allows_the_same(one: Forest, other: Forest, spot: Point, day: Int) {
+  require is_reversal(one, other)
+  claim is_allowed(other, spot, day) == is_allowed(one, spot, day)
+
+  reversal_keeps_depths(one, other, spot)
+  depths_say_what_is_allowed(one, spot)
+  depths_say_what_is_allowed(other, spot)
+}
+
+// Rule 5, for any choice of the outlines and courses, and for every part of the answer.
+pub proof fn reversal_changes_nothing(one: Forest, other: Forest, stump: Stump) {
+  require is_reversal(one, other)
+  claim judge(other, stump) == judge(one, stump)
+
+  center = stump.center
+  reversal_keeps_depths(one, other, center)
   prove measure_permits(other, center) == measure_permits(one, center)
   prove measure_protected(other, center) == measure_protected(one, center)
 }
