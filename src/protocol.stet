@@ -78,22 +78,30 @@ fn answer_line(tag: Str, answer: Answer) -> Text {
 }
 
 fn run_field(run: Run) -> Text {
+  claim result.bytes == run_text(run)
+
   Period { first, last } = run.period
   "{Date.from_day_number(first)}..{Date.from_day_number(last)}:{run.verdict.name}"
 }
 
 fn days_field(runs: [Run]) -> Text {
+  claim result.bytes == " days=" + runs_text(runs)
+
   shown = runs.first_items(max_runs_shown).map(run_field).join(",")
   if runs.size > max_runs_shown { " days={shown},more" } else { " days={shown}" }
 }
 
 fn limit_fields(limit: Limit) -> Text {
+  claim result.bytes == limit_text(limit)
+
   Limit { spot, feature } = limit
   (x, y) = (Meters.units(spot.x), Meters.units(spot.y))
   " spot={x},{y} feature={feature.kind.name} name={feature.name}"
 }
 
 fn assessment_line(tag: Str, found: Assessment) -> Text {
+  claim result.bytes == assessment_text(tag, found)
+
   days = days_field(found.runs)
   settles = found.settles.map(radius => " settles={Meters.units(radius)}") else ""
   limit = found.limit.map(limit_fields) else ""
@@ -110,6 +118,13 @@ pub fn reply_to(forest: Forest, datagram: [u8]) -> Text? {
   claim every stump: Stump {
     if asks(sent, :check, stump) {
       result is some(reply) and reply.bytes == answer_text(sent[1], verdict.judge(forest, stump))
+    }
+  }
+
+  claim every stump: Stump {
+    if asks(sent, :assess, stump) {
+      result is some(reply)
+        and reply.bytes == assessment_text(sent[1], assessment.assess(forest, stump))
     }
   }
 

@@ -87,3 +87,46 @@ spec fn answer_text(tag: [u8], answer: Answer) -> [u8] {
     + feature_text(answer.feature)
     + "\n"
 }
+
+spec fn day_text(day: time.DayNumber) -> [u8] { Date.from_day_number(day).text() }
+
+spec fn run_text(run: Run) -> [u8] {
+  day_text(run.period.first) + ".." + day_text(run.period.last) + ":" + run.verdict.name
+}
+
+spec fn runs_text(runs: [Run]) -> [u8] {
+  if runs.size <= 10 { return runs.map(run_text).join(",") }
+  runs[..10].map(run_text).join(",") + ",more"
+}
+
+spec fn settles_text(settles: Length?) -> [u8] {
+  radius = settles else return []
+  " settles=" + fixed_point_text(radius, 2)
+}
+
+spec fn limit_text(limit: Limit?) -> [u8] {
+  Limit { spot, feature } = limit else return []
+  " spot="
+    + fixed_point_text(spot.x, 2)
+    + ","
+    + fixed_point_text(spot.y, 2)
+    + " feature="
+    + feature.kind.name
+    + " name="
+    + feature.name
+}
+
+spec fn assessment_text(tag: [u8], found: Assessment) -> [u8] {
+  opaque
+
+  found.verdict.name
+    + " "
+    + tag
+    + " days="
+    + runs_text(found.runs)
+    + " position="
+    + found.position.name
+    + settles_text(found.settles)
+    + limit_text(found.limit)
+    + "\n"
+}
