@@ -111,3 +111,24 @@ test "only ten runs are shown, and the rest of the reply covers the whole period
   expect reply("assess i 5 250 20 2026-05-10 2026-05-{last_day}", forest)
     == "uncertain i days={runs.join(",")}{rest}\n"
 }
+
+test "a circle that reaches past the limits of the grid isn't permitted" {
+  far = geometry.max_coordinate
+  corner = box(far - 400_00, far - 400_00, far, far)
+  forest = Forest { permits: [permit("Corner", corner, "2026-01-01", "2026-12-31")] }
+  (radius, verdict) = each(("5", "permitted"), ("5.01", "uncertain"))
+  expect reply("assess j 9999990 9999995 {radius} 2026-05-01 2026-05-01", forest)
+    == "{verdict} j days=2026-05-01..2026-05-01:{verdict} position=allowed"
+      + " settles=5.00 spot=9999990.00,10000000.01 feature=permit name=Corner\n"
+}
+
+test "a way back through different points stays an edge, so the spots on it are the patch's" {
+  (is_retraced, verdict) = each((true, "permitted"), (false, "uncertain"))
+  var forest = blocks()
+  nest = forest.patches[0].outline.corners
+  (bend, tip) = (Point { x: 100_00, y: 200_00 }, Point { x: 100_00, y: 300_00 })
+  var corners = nest + [bend, tip]
+  if is_retraced { corners.push(bend) }
+  forest.patches[0].outline = Outline(corners + [nest[3]])
+  expect reply("assess k 105 250 15 2026-05-01 2026-05-31", forest).starts_with("{verdict} k ")
+}
