@@ -51,7 +51,6 @@ fn runs_of(terms: [Term], stump: Stump) -> List<Run> {
       stump.period.first,
       if i == 0 { Int(stump.period.first) } else { terms[i - 1].period.last + 1 },
     )
-    invariant every made in runs { is_made_of(made, terms, stump) }
 
     verdict = verdict_of(term.view, stump)
     if runs.last() is some(run) and run.verdict == verdict {
@@ -161,7 +160,6 @@ pub fn assess(forest: Forest, stump: Stump) -> Assessment {
     else return Assessment { verdict, runs, position, settles: max_radius }
 
   proof standing_changes_at_an_edge(forest, spot, center, period)
-  proof ground.spot_on_the_way_is_nearer(center, Spot.at(center), spot)
   feature = feature_at(forest, spot, period)
   settles = largest_radius_short_of(spot.squared_distance(center))
   Assessment { verdict, runs, position, settles, limit: Limit { spot, feature } }

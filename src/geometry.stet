@@ -133,11 +133,7 @@ fn count_each(edges: [Edge]) -> Map<Edge, Int> {
   claim every edge: Edge { (result.get(edge) else 0) == edges.count_of(edge) }
 
   var counts = Map<Edge, Int>()
-  for i, edge in edges {
-    invariant every other: Edge { (counts.get(other) else 0) == edges[..i].count_of(other) }
-
-    counts.increment(edge)
-  }
+  for edge in edges { counts.increment(edge) }
 
   counts
 }

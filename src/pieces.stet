@@ -26,6 +26,7 @@ fn Edge.misses(self, tile: Tile) -> Bool {
   if max(@from.x, @to.x) < low.x or min(@from.x, @to.x) > high.x { return true }
   if max(@from.y, @to.y) < low.y or min(@from.y, @to.y) > high.y { return true }
 
+  // These are the tile's corners that lie farthest to the edge's left, and to its right.
   (left_x, right_x) = if @to.y > @from.y { (low.x, high.x) } else { (high.x, low.x) }
   (left_y, right_y) = if @to.x > @from.x { (high.y, low.y) } else { (low.y, high.y) }
   leftward(Point { x: left_x, y: left_y }, @from, @to) < 0
@@ -53,11 +54,7 @@ fn turns_after_walk(turns: Int, edges: [Edge], start: Point, end: Point) -> Int 
   claim result == turns + total_drift(edges, start, end)
 
   var gained = 0
-  for i, edge in edges {
-    invariant gained == total_drift(edges[..i], start, end)
-
-    gained += edge.turns_gained(start, end)
-  }
+  for edge in edges { gained += edge.turns_gained(start, end) }
 
   turns + gained
 }
@@ -90,6 +87,7 @@ pub fn Piece.is_blank(self) -> Bool {
   @edges.is_empty() and not @has(@tile.low)
 }
 
+// It leaves out the retraced lines, which border nothing.
 pub fn Outline.piece(self, tile: Tile) -> Piece {
   claim result.tile == tile
   claim every spot: Point {
@@ -119,6 +117,8 @@ fn strip_piece(edges: [Edge], buffer: Length, tile: Tile) -> Piece {
   reach = (high.x - middle.x) + (high.y - middle.y)
   proof probe_settles_tile(tile, middle, reach, buffer)
   nearby = edges.filter(edge => edge.is_near(middle, buffer + reach))
+
+  // If one edge covers the tile, it's as if an outline went around it all.
   if nearby.any(edge => edge.is_near(middle, buffer - reach)) {
     return Piece { tile, edges: [], fill: :turns(1) }
   }

@@ -58,15 +58,7 @@ fn permits_in(forest: Forest, tile: Tile, period: Period) -> List<PermitPiece> {
   }
 
   var found = List<PermitPiece>()
-  for i, permit in forest.permits {
-    invariant every kept in found { kept.piece.tile == tile }
-    invariant every p: Point, day: Int {
-      if tile.has(p) and period.has(day) {
-        is_permitted(found, p, day)
-          == any seen in forest.permits[..i] { seen.period.has(day) and seen.outline.has(p) }
-      }
-    }
-
+  for permit in forest.permits {
     if not permit.period.overlaps(period) { continue }
     piece = permit.outline.piece(tile)
     if not piece.is_blank() { found.push(PermitPiece { period: permit.period, piece }) }
@@ -120,8 +112,6 @@ fn Calendar.turn_to(edit self, day: Int) {
   claim @is_at(day) and @permits == old @permits
 
   while @permits.get(@begun) is some(permit) and permit.period.first <= day {
-    invariant @is_ready_for(day)
-
     @in_force.push(permit)
     @begun += 1
   }
@@ -165,9 +155,11 @@ pub fn survey(forest: Forest, center: Point, reach: Length, period: Period) -> L
   var views = Map<List<Piece>, View>()
   var terms = List<Term>(), first: Int = period.first
   while first <= period.last {
-    invariant period.first <= first <= period.last + 1 and calendar.is_ready_for(first)
+    // The terms so far cover the days before `first`, and each has the right view.
     invariant are_in_order(terms, period.first, first)
     invariant every term in terms { term.is_right(forest, center, reach) }
+
+    // A saved view is right for any term that has the same pieces.
     invariant every pieces, seen in views {
       seen.is_right(
         center,
@@ -188,6 +180,7 @@ pub fn survey(forest: Forest, center: Point, reach: Length, period: Period) -> L
       }
     }
 
+    // On each day of the term, that ground allows just what the map does.
     spec land = Ground { tile, permits, protected }
     prove every spot: Spot, day: Int {
       if days.has(day) and spot.is_within(center, reach) {
@@ -195,7 +188,6 @@ pub fn survey(forest: Forest, center: Point, reach: Length, period: Period) -> L
       }
     }
 
-    prove view.is_right(center, reach, spot => land.allows_spot(spot))
     prove Term { period: days, view }.is_right(forest, center, reach)
     terms.push(Term { period: days, view })
     first = days.last + 1

@@ -42,8 +42,6 @@ proof fn runs_begin_alike(forest: Forest, stump: Stump, one: [Run], other: [Run]
 
   if i > 0 { runs_begin_alike(forest, stump, one, other, i - 1) }
   prove i < other.size and one[i].period.first == other[i].period.first
-  prove verdict_on(forest, stump.center, stump.radius, one[i].period.first) == one[i].verdict
-  prove one[i].verdict == other[i].verdict
 
   // Neither can end first, since the next day has another verdict.
   prove one[i].period.last == stump.period.last
@@ -100,8 +98,6 @@ pub proof fn larger_radius_adds_only_doubt(forest: Forest, stump: Stump, radius:
   claim assess(forest, Stump { ..stump, radius }).verdict is :uncertain
     or assess(forest, Stump { ..stump, radius }).verdict == assess(forest, stump).verdict
 
-  prove is_in_circle(Spot.at(stump.center), stump.center, stump.radius)
-
   certain_assessments_are_true(forest, stump, Spot.at(stump.center), stump.period.first)
   certain_assessments_are_true(
     forest,
@@ -142,11 +138,6 @@ proof fn reversal_keeps_feature(
   verdict.reversal_keeps_depths(one, other, spot.nearest_on_grid())
   prove one.patches.find_where(patch => is_by_patch(spot, patch))
     == other.patches.find_where(patch => is_by_patch(spot, patch))
-  prove one.streams.find_where(stream => is_by_stream(spot, stream))
-    == other.streams.find_where(stream => is_by_stream(spot, stream))
-  prove every i, permit in one.permits {
-    is_by_permit(spot, permit, period) == is_by_permit(spot, other.permits[i], period)
-  }
 }
 
 proof fn certain_check_is_true(forest: Forest, stump: Stump, spot: Spot, day: Int) {

@@ -32,12 +32,6 @@ spec fn drift(edge: Edge, center: Point, spot: Point) -> Int {
     - (swept(edge.to, center, spot) - swept(edge.from, center, spot))
 }
 
-proof fn way_back_undoes_drift(center: Point, spot: Point) {
-  claim every edge: Edge {
-    drift(edge.back(), center, spot) == -drift(edge, center, spot)
-  }
-}
-
 proof fn path_drift(path: [Point], count: Int, center: Point, spot: Point) {
   require 1 <= count <= path.size
   claim path_edges(path, count).sum(edge => drift(edge, center, spot))
@@ -72,6 +66,7 @@ proof fn retraced_edges_cancel(edges: [Edge], gain: fn(Edge) -> Int) {
     if gain(last) == 0 {
       retraced_edges_cancel(rest, gain)
     } else {
+      // It isn't on the border, so it has a way back.
       prove not is_border(edges, last) and rest.count_of(last.back()) > 0
       if rest.find(last.back()) is some(at) {
         sum_without(rest, at, gain)

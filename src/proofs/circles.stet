@@ -222,7 +222,6 @@ pub proof fn outline_depth_settles_circle(
       edge_after_walk(center, spot, radius, edge.from, edge.to)
     }
 
-    way_back_undoes_drift(center, spot)
     retraced_edges_cancel(edges, edge => drift(edge, center, spot))
     ring_drift(outline, center, spot)
 

@@ -38,9 +38,6 @@ proof fn share_is_between(p: Point, a: Point, b: Point, share: Share) {
 
   (t, w) = (share.part, share.whole)
   no_length_is_no_step(w * (p.x - a.x) - t * (b.x - a.x), w * (p.y - a.y) - t * (b.y - a.y))
-  prove w * leftward(p, a, b) == 0
-  prove straddles(a.x - p.x, b.x - p.x)
-  prove straddles(a.y - p.y, b.y - p.y)
 }
 
 proof fn product_is_between(factor: Int, low: Int, n: Int, high: Int) {
@@ -92,14 +89,7 @@ proof fn missing_edge_adds_nothing(edge: Edge, tile: Tile, start: Point, end: Po
   prove if a.x <= end.x < b.x { not straddles(leftward(turn, a, b), leftward(end, a, b)) }
   crossing_by_quarter(turn, a, b)
   crossing_by_quarter(end, a, b)
-  prove drift(Edge { from: a, to: b }, start, end) == 0
-  way_back_undoes_drift(start, end)
   edge_stays_in_its_box(end, edge.from, edge.to)
-}
-
-proof fn dropped_zeros_keep_sum(edges: [Edge], keeps: fn(Edge) -> Bool, f: fn(Edge) -> Int) {
-  require every edge in edges { keeps(edge) or f(edge) == 0 }
-  claim edges.filter(keeps).sum(f) == edges.sum(f)
 }
 
 proof fn missing_edges_add_nothing(edges: [Edge], tile: Tile) {
@@ -114,8 +104,6 @@ proof fn missing_edges_add_nothing(edges: [Edge], tile: Tile) {
     } by {
       missing_edge_adds_nothing(edge, tile, start, end)
     }
-
-    dropped_zeros_keep_sum(edges, edge => not edge.misses(tile), edge => drift(edge, start, end))
   }
 
   claim every spot: Point, edge: Edge {
@@ -144,8 +132,6 @@ proof fn retraced_edges_add_nothing(edges: [Edge], start: Point, end: Point) {
   claim total_drift(edges.filter(edge => not is_retraced(edges, edge)), start, end)
     == total_drift(edges, start, end)
 
-  filter_keeps_counts(edges, edge => is_retraced(edges, edge))
-  way_back_undoes_drift(start, end)
   retraced_edges_cancel(
     edges.filter(edge => is_retraced(edges, edge)),
     edge => drift(edge, start, end),
@@ -188,7 +174,6 @@ proof fn border_settles_tile(outline: Outline, tile: Tile, nearby: [Edge], kept:
       if is_near_edge(spot, edge.from, edge.to, 0) { outline.is_near(spot, 0) }
     } by {
       near_both_ways(spot, edge.from, edge.to, 0)
-      prove is_border(ring, edge) or is_border(ring, edge.back())
     }
 
     prove every edge: Edge {

@@ -1,10 +1,6 @@
 // Which spot of a tile, or of the ground off the grid, is the nearest to a center.
 part of ground
 
-proof fn shorter_has_smaller_square(part: Int, whole: Int) {
-  claim if 0 <= part < whole or whole < part <= 0 { part * part < whole * whole }
-}
-
 spec fn is_between(n: Int, one: Int, other: Int) -> Bool { one <= n <= other or other <= n <= one }
 
 pub proof fn spot_on_the_way_is_nearer(center: Point, spot: Spot, far: Spot) {
@@ -13,9 +9,6 @@ pub proof fn spot_on_the_way_is_nearer(center: Point, spot: Spot, far: Spot) {
       and is_between(spot.y, center.y, far.y) {
     spot.squared_distance(center) < far.squared_distance(center)
   }
-
-  shorter_has_smaller_square(spot.x - center.x, far.x - center.x)
-  shorter_has_smaller_square(spot.y - center.y, far.y - center.y)
 }
 
 proof fn probe_has_no_rival(tile: Tile, center: Point) {
@@ -24,8 +17,6 @@ proof fn probe_has_no_rival(tile: Tile, center: Point) {
     if tile.has(p) and p != probe {
       Spot.at(probe).squared_distance(center) < Spot.at(p).squared_distance(center)
     }
-  } by {
-    spot_on_the_way_is_nearer(center, Spot.at(probe), Spot.at(p))
   }
 }
 
@@ -47,7 +38,5 @@ pub proof fn circle_is_in_tile(center: Point, reach: Length) {
     if spot.is_on_grid() and spot.is_within(center, reach) {
       Tile.around(center, reach).has(spot.nearest_on_grid())
     }
-  } by {
-    prove geometry.is_within(spot.nearest_on_grid(), center, reach)
   }
 }

@@ -116,7 +116,6 @@ proof fn depths_say_what_is_allowed(forest: Forest, spot: Point) {
     stream.strip.has(spot) == (stream.strip.depth(spot) >= 0)
   } by {
     geometry.strip_depth_settles_circle(stream.strip, spot, 0, spot)
-    prove stream.strip.has_circle(spot, 0) == (stream.strip.depth(spot) >= 0)
   }
 }
 

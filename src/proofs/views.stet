@@ -14,15 +14,10 @@ spec fn is_made_of(run: Run, terms: [Term], stump: Stump) -> Bool {
   }
 }
 
-proof fn larger_radius_has_larger_square(radius: Int, larger: Int) {
-  claim if 0 <= radius <= larger { 0 <= radius * radius <= larger * larger }
-}
-
 proof fn view_gives_verdict(forest: Forest, stump: Stump, term: Term) {
   require stump.radius <= max_radius, term.is_right(forest, stump.center, max_radius)
   claim is_always(forest, stump.center, stump.radius, term.period, verdict_of(term.view, stump))
 
-  larger_radius_has_larger_square(stump.radius, max_radius)
   prove is_in_circle(Spot.at(stump.center), stump.center, stump.radius)
 }
 
@@ -30,8 +25,6 @@ proof fn runs_give_verdict(forest: Forest, stump: Stump, runs: [Run]) {
   require are_right_runs(forest, stump, runs)
   claim right_verdict(forest, stump.center, stump.radius, stump.period)
     == if runs.size == 1 { runs[0].verdict } else { Verdict.uncertain }
-
-  prove verdict_on(forest, stump.center, stump.radius, runs[0].period.first) == runs[0].verdict
 
   if runs.size > 1 {
     prove verdict_on(forest, stump.center, stump.radius, runs[1].period.first) == runs[1].verdict
@@ -77,10 +70,10 @@ proof fn views_give_spot(forest: Forest, center: Point, period: Period, terms: L
     }
   }
 
+  // A spot that's unlike the center on any day has another standing.
   prove every term in terms {
     if term.view.nearest_unlike is some(spot) { differs(forest, spot, center, period) }
   } by {
-    prove period.has(term.period.first)
     prove term.view.is_right(center, max_radius, other => allows(forest, other, term.period.first))
   }
 }
@@ -113,7 +106,6 @@ proof fn spot_settles_each_radius(forest: Forest, found: Spot?, center: Point, p
     (right_verdict(forest, center, radius, period) is :uncertain)
       == (found is some(spot) and is_in_circle(spot, center, radius))
   } by {
-    larger_radius_has_larger_square(radius, max_radius)
     doubt_needs_a_spot_that_differs(forest, center, radius, period)
   }
 }
@@ -135,7 +127,6 @@ proof fn standing_changes_at_an_edge(forest: Forest, spot: Spot, center: Point, 
   prove spot != Spot.at(center)
   ground.spot_on_the_way_is_nearer(center, Spot.at(next), spot)
   prove comes_before(Spot.at(next), spot, center)
-  prove standing(forest, Spot.at(next), period) != standing(forest, spot, period)
   if spot.is_on_grid() {
     unlike_neighbors_have_an_edge(forest, p, next, period)
   } else {
@@ -148,26 +139,22 @@ proof fn unlike_neighbors_have_an_edge(forest: Forest, p: Point, next: Point, pe
   require standing(forest, Spot.at(next), period) != standing(forest, Spot.at(p), period)
   claim is_by_feature(forest, Spot.at(p), period)
 
-  prove geometry.is_within(next, p, 1)
   prove every permit in forest.permits {
     is_close(permit.outline.depth(p), Spot.at(p))
       or permit.outline.has(p) == permit.outline.has(next)
   } by {
-    geometry.outline_depth_settles_circle(permit.outline, p, 1, p)
     geometry.outline_depth_settles_circle(permit.outline, p, 1, next)
   }
 
   prove every patch in forest.patches {
     is_by_patch(Spot.at(p), patch) or patch.outline.has(p) == patch.outline.has(next)
   } by {
-    geometry.outline_depth_settles_circle(patch.outline, p, 1, p)
     geometry.outline_depth_settles_circle(patch.outline, p, 1, next)
   }
 
   prove every stream in forest.streams {
     is_by_stream(Spot.at(p), stream) or stream.strip.has(p) == stream.strip.has(next)
   } by {
-    geometry.strip_depth_settles_circle(stream.strip, p, 1, p)
     geometry.strip_depth_settles_circle(stream.strip, p, 1, next)
   }
 
@@ -185,11 +172,9 @@ proof fn permit_ends_at_the_limit(forest: Forest, spot: Spot, period: Period) {
 
   claim any permit in forest.permits { is_by_permit(spot, permit, period) }
 
-  prove any day in period.first..=period.last { allows(forest, Spot.at(p), day) }
   prove every permit in forest.permits {
     if permit.outline.has(p) { permit.outline.depth(p) == 0 }
   } by {
     geometry.limit_is_never_deep(permit.outline, p, 0, p)
-    geometry.outline_depth_settles_circle(permit.outline, p, 0, p)
   }
 }
