@@ -2,7 +2,8 @@
 
 A UDP server that tells a forest auditor whether a stump lies in a permitted cutting area. Her
 handheld sends a position, an error radius and a cutting period. The server answers permitted,
-prohibited or uncertain, with the deciding feature and the distance to its edge.
+prohibited or uncertain, with the deciding feature and the distance to its edge. It can also
+assess the stump against the whole map, and say which days are in doubt and what would settle it.
 
 ## Running it
 
@@ -28,17 +29,29 @@ with 2 if an option or the map is bad. Restart it to take up a changed map.
 A request is one datagram of at most 512 bytes. If no reply comes, send it again.
 
     check TAG EASTING NORTHING RADIUS FIRST_DAY LAST_DAY
+    assess TAG EASTING NORTHING RADIUS FIRST_DAY LAST_DAY
+
+Use `check` to get a verdict's reason, its one deciding feature and the distance to that feature's
+edge, or when the radius is over 100 m. Use `assess` where blocks adjoin, or when `check` is
+uncertain. It weighs all the features together, and says which days are in doubt and how good a
+position would settle it. If `check` is certain, `assess` gives the same verdict.
 
 - The tag is 1 to 64 printable ASCII characters. It comes back in the reply, so give each request
   its own, and a late reply can't be taken for another stump's.
 - Positions and lengths are in meters, on the map's grid, and no finer than a centimeter.
-  Coordinates run from -10,000,000 to 10,000,000, and a radius from 0 to 10,000,000.
+  Coordinates run from -10,000,000 to 10,000,000, and a radius from 0 to 10,000,000, or to 100 for
+  `assess`.
 - Days are YYYY-MM-DD, and both belong to the period.
 
-The reply is one line, in one of two forms. A name or a message runs to the end of the line.
+The reply is one line. A name or a message runs to the end of it. Either request may be refused:
+
+    error TAG reason=REASON message=MESSAGE
+
+An error's reason is bad_fields, bad_tag, bad_position, bad_radius, bad_date or backward_period.
+
+### The reply to check
 
     VERDICT TAG reason=REASON feature=permit|patch|stream side=inside|outside|edge distance=METERS name=NAME
-    error TAG reason=REASON message=MESSAGE
 
 | Verdict | Reason | What it means | The feature |
 |-|-|-|-|
@@ -50,10 +63,30 @@ The reply is one line, in one of two forms. A name or a message runs to the end 
 | uncertain | partial_dates | The circle reaches a permit on some days, and none on others | The permit |
 
 The side and the distance are those of the reported position. For a stream, they're measured from
-the edge of its strip. An error's reason is bad_fields, bad_tag, bad_position, bad_radius, bad_date
-or backward_period.
+the edge of its strip.
 
-Features aren't merged, so a circle that lies across two adjoining permits is uncertain.
+`check` doesn't merge features, so a circle that lies across two adjoining permits is uncertain.
+
+### The reply to assess
+
+    VERDICT TAG days=RUNS position=allowed|barred|mixed settles=METERS spot=EASTING,NORTHING feature=permit|patch|stream name=NAME
+
+It goes by spots, which are positions in whole centimeters. A spot is allowed on a day if it's in
+some permit then in force, and in no patch or strip. Every shape includes its edge, and so does the
+circle. The stump is permitted if every spot in its circle is allowed on every day of the period,
+prohibited if none is allowed on any day, and otherwise uncertain.
+
+| Field | What it gives |
+|-|-|
+| `days` | The verdict that each day would get alone, as runs of `FIRST..LAST:VERDICT` joined by commas. If there are over ten, it's the first ten and `,more`. The other fields still cover the whole period |
+| `position` | The standing of the reported spot: `allowed` on every day, `barred` on every day, or `mixed`. After `mixed` the line ends, since no radius would settle it |
+| `settles` | The largest radius, up to 100.00, that would get a certain verdict. After 100.00 the line ends |
+| `spot` | The nearest spot with another standing. A tie goes to the smaller easting, and then the smaller northing |
+| `feature`, `name` | A feature whose edge is within 0.01 m of that spot, as `check` measures it. A permit has to be in force on some day of the period. Of several, it's a patch, then a stream, then the permit that begins first, and otherwise the map's first |
+
+On the sample map, `assess s18 512395 5412300 8 2026-06-01 2026-07-31` gets:
+
+    uncertain s18 days=2026-06-01..2026-06-30:permitted,2026-07-01..2026-07-31:uncertain position=allowed settles=5.00 spot=512400.01,5412300.00 feature=permit name=CP-104 renewal
 
 ## The map
 
@@ -71,15 +104,23 @@ For a hole, an outline goes in to it, around it the opposite way, and back out t
 points. That way in isn't an edge. A map is refused if an outline leaves any doubt about its inside
 (NOTES.md has the cases).
 
-A typical map of a million points loads in under a second, and an answer takes about 7 ms. Some maps
-take longer:
+A way back through different points, as in A-B-C out and C-A back, stays an edge. `check` measures
+to that line, and can be uncertain near it. `assess` counts the spots on it as part of the permit or
+the patch, even where the line runs outside the rest. So list the same points both ways.
 
-- A stump inside a strip needs a search, which grows with the buffer and the course's points. It
+A typical map of a million points loads in under a second. A `check` takes about 7 ms, and an
+`assess` up to about 30 ms, also on a slanted line between two permits. Other handhelds wait
+meanwhile, and a request that takes over 10 s gets no reply. Some maps take longer:
+
+- A `check` inside a strip needs a search, which grows with the buffer and the course's points. It
   takes up to about 30 ms in a meander with a 100 m buffer and a point every meter.
 - An outline loads in quadratic time if many of its edges span the same eastings. A zigzag of 40,000
   corners takes 3 s.
-- An answer goes through all the permits again for each renewal in its period. A century of one-day
+- A `check` goes through all the permits again for each renewal in its period. A century of one-day
   permits takes about a second.
+- An `assess` follows each line where features meet within 100 m of the stump, at about 6 ms for a
+  line right across. It does so again for each new set of outlines in its period. A year in which
+  they differ on every day takes 2 s, and so does ground that's cut into permits of a square meter.
 
 ## What's proved, and what's tested
 
@@ -87,9 +128,10 @@ take longer:
 
 The proofs go from the map file's text and a datagram's bytes to the reply that's handed to the
 socket. They cover the calls that finish, and take the standard library's claims as given. A spot is
-any position in whole centimeters.
+any position in whole centimeters. For `check`, that leaves out any beyond the limits of the
+coordinates.
 
-Of the verdict, for every map and stump (src/proofs/rules.stet, and `judge` in src/verdict.stet):
+Of `check`, for every map and stump (src/proofs/rules.stet, and `judge` in src/verdict.stet):
 
 - If a stump is called permitted, every spot in its circle was in a permit, and in no patch or
   strip, on every day of the period. If it's called prohibited, no spot was allowed on any day.
@@ -103,11 +145,22 @@ Of the verdict, for every map and stump (src/proofs/rules.stet, and `judge` in s
   Outside a stream's strip, it's the distance to the course, so rounded, less the buffer. Inside,
   it's the largest radius that a request can have whose spots are all in the strip.
 
+Of `assess`, for every map and every stump that it accepts (src/proofs/assessment_rules.stet, and
+`assess` in src/assessment.stet):
+
+- The verdict and each field are exactly as described above (src/proofs/spots.stet). So a certain
+  verdict is true of every spot and day, and an uncertain one has both an allowed spot and a barred
+  one behind it. Beyond the limits of the coordinates, it goes as NOTES.md says.
+- Two maps that allow the same spots on the same days get the same answer, but for the feature.
+- If `check` is certain, the verdict is the same.
+- A larger radius keeps the verdict or makes it uncertain.
+- Reversing any outlines or courses of a map that's been read changes no part of the answer.
+
 Of reading and replying (src/protocol.stet, src/map_file.stet and src/main.stet):
 
-- A datagram that begins with `check` and spells a tag and a stump exactly gets the answer for that
-  stump, in the form above. Any other that begins with `check` gets the error for its first fault.
-  The rest get no reply.
+- A datagram that begins with `check` or `assess`, and spells a tag and a stump exactly and within
+  the limits, gets that request's answer for that stump, in the form above. Any other that begins
+  with one of those words gets the error for its first fault. The rest get no reply.
 - A map that's accepted has exactly the features that its JSON lists, in order, with nothing
   rounded or skipped. Any JSON that has the map's form and passes its checks is accepted.
 - Each answer comes from the file that `--map` names. A datagram that's handled gets its reply
@@ -122,6 +175,7 @@ the two counters below.
   about its inside. It's proved that no outline skips that check, but not that the check is right.
 - Two counters and two lookups in that check would panic if it had a bug, and the server wouldn't
   start.
+- `assess` would panic, and send no reply, if no feature were by its spot. It's proved that one is.
 
 ### Only tested
 
@@ -132,11 +186,12 @@ the two counters below.
   along the grid or its diagonals, and random larger ones with holes, islands and spurs.
 - That an outline is accepted or refused alike when it's reversed.
 - The map's limits on names and numbers, and so that a name can't break a reply's line.
-- The spelling of the words for verdicts, reasons and features, and the errors' messages.
+- The spelling of the words for verdicts, reasons, positions and features, and the errors' messages.
+- That an `assess` on a million-point map takes under a second (test/serve.py).
 - The network: that a datagram's bytes reach the parser whole, that one over 512 bytes is dropped,
   and that each one is handled. src/main.tests runs the server on a simulated network, and
   test/serve.py runs the built one on a large map.
 
 Two models also check the claims' own reading of the rules. src/model.tests tries every spot and day
 among boxes. src/replies.tests does that among slanted outlines and bent streams, and compares whole
-replies, starting from the map's text and the datagram's.
+replies to both requests, starting from the map's text and the datagram's.
