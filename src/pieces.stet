@@ -87,11 +87,14 @@ pub fn Piece.is_blank(self) -> Bool {
   @edges.is_empty() and not @has(@tile.low)
 }
 
-// It leaves out the retraced lines, which border nothing.
-pub fn Outline.piece(self, tile: Tile) -> Piece {
-  claim result.tile == tile
+// The edges that reach the tile, without the retraced lines.
+fn Outline.border_in(self, tile: Tile) -> List<Edge> {
+  claim is_steady(@turns(tile.low), result, tile)
   claim every spot: Point {
-    if tile.has(spot) { result.covers(spot) == @has(spot) }
+    if tile.has(spot) {
+      @turns(tile.low) + total_drift(result, tile.low, spot) == @turns(spot)
+        and is_near_any(spot, result, 0) == @is_near(spot, 0)
+    }
   }
 
   nearby = edges_around(@corners).filter(edge => not edge.misses(tile))
@@ -103,7 +106,16 @@ pub fn Outline.piece(self, tile: Tile) -> Piece {
     edge => not is_retraced(nearby, edge),
   )
   proof border_settles_tile(self, tile, nearby, edges)
-  Piece { tile, edges, fill: :turns(@winding(tile.low)) }
+  edges
+}
+
+pub fn Outline.piece(self, tile: Tile) -> Piece {
+  claim result.tile == tile
+  claim every spot: Point {
+    if tile.has(spot) { result.covers(spot) == @has(spot) }
+  }
+
+  Piece { tile, edges: @border_in(tile), fill: :turns(@winding(tile.low)) }
 }
 
 fn strip_piece(edges: [Edge], buffer: Length, tile: Tile) -> Piece {
