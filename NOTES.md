@@ -1,10 +1,12 @@
 # Notes
 
 ## Open questions about the spec
-- **Are there spots beyond the limits of the coordinates?** It matters only where a permit is drawn
-  right up to a limit. `assess` takes that ground as unpermitted, so a circle that reaches it is
-  never permitted, and `spot` can be 0.01 m past the limit. `check` can't measure from there, so the
-  feature is a permit whose edge is next to that spot.
+- **What should a stump get if its position is over 100 km from every feature, but its circle comes
+  within 100 km of one?** The off-map ticket leaves it its old answer, which is usually prohibited.
+  But with a radius of 0 it's off the map and uncertain, so a larger radius would make it certain,
+  against rule 4 and SPEC.md. The rule is kept: where `check` would call such a stump prohibited, it
+  answers `off_map`, and so `assess` refuses it. If the circle is large enough to reach a permit in
+  force, it's uncertain anyway, and keeps its `near_edge` or `partial_dates`.
 
 ## Rules that must always hold
 The first six hold for both `check` and `assess`.
@@ -21,15 +23,21 @@ The first six hold for both `check` and `assess`.
    period, and some spot was barred on some day. So cutting a permit, patch or stream into pieces
    that cover the same spots on the same days never changes its verdict.
 8. If `check` is certain about a stump that `assess` accepts, both give the same verdict.
+9. Neither request calls a stump prohibited or permitted if it's off the map, which is when the map
+   has features, and the whole circle is over 100 km from each. Permits, patches and strips all
+   count, whatever their dates.
+10. A stump whose reported position is within 100 km of some feature never gets `off_map`.
 
 ## Other rules that a user would notice
-- The map and the handheld use one flat grid in meters. The server converts nothing, and can't tell
-  if the two use different grids.
+- The map and the handheld use one flat grid in meters. The server converts nothing.
 - `check` doesn't merge features on any one day. A circle is uncertain if it lies across two
   adjoining permits, or is barred only by patches, strips and unpermitted ground taken together.
   Over time they do join: a permit and its renewal cover a period.
 - `assess` goes by spots, so features join wherever they meet or overlap, but never across a gap
   that holds a spot. Every shape includes its edge, and so does the circle.
+- For `assess`, ground beyond the limits of the coordinates is unpermitted. So a circle that reaches
+  it is never permitted, and `spot` can be 0.01 m past the limit. `check` can't measure from there,
+  so the feature is a permit whose edge is next to that spot.
 - For `check`, a circle that just touches an edge counts as crossing it, even with a radius of 0.
 - A period that runs past a permit's end is uncertain, since the tree may have been cut in time.
 - Patches and streams have no dates. They hold on every day and against every permit.
@@ -38,7 +46,9 @@ The first six hold for both `check` and `assess`.
 - A datagram gets no reply if it's over 512 bytes, or its first word isn't `check` or `assess`.
 - An error has the tag `?` if the request's tag was missing or bad.
 - If the map has no permits, a `no_permit` answer ends after its reason.
-- A position far from all that's mapped is prohibited. Its distance shows that something is off.
+- Both requests measure the 100 km as `check` does, to a feature's edge and not to its spots. The
+  refusal that `assess` gives beyond that isn't a verdict, so rule 7 doesn't cover where it begins.
+- A map with no features has nothing to measure from, so every stump on it is prohibited.
 - If both a protected area and a permit leave a doubt, the protected area is named.
 - Of features at the same distance, a patch is named before a stream, and both before a permit.
   A tie between permits goes to the one that begins first, related or not. Otherwise the map's
