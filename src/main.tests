@@ -36,6 +36,14 @@ test "a patch and a stream override the sample's permit" {
   })
 }
 
+test "swapped coordinates are off the map" {
+  with_server(() => {
+    expect ask("handheld", "check a 5412300 512050 8.5 2026-06-01 2026-07-31")
+      == "uncertain a reason=off_map feature=stream side=outside distance=6929404.33"
+        + " name=Alder Creek\n"
+  })
+}
+
 test "a request that's sent again gets the same answer" {
   with_server(() => {
     for _ in 0..2 { expect ask("handheld", request("s1")) == answer("s1") }

@@ -6,6 +6,9 @@ part proofs/choice, proofs/rules
 import ./forest { Forest, Period, all_time }
 import ./geometry { Depth, Length, Point }
 
+// 100 km. The map says nothing about a position that's farther than this from all its features.
+const map_reach = 10_000_000
+
 // The tree stood within `radius` of `center`, and was cut on some day of `period`.
 pub data Stump { center: Point, radius: Length, period: Period }
 
@@ -18,6 +21,7 @@ pub table Reason | verdict: Verdict {
   wrong_dates    | :prohibited
   near_edge      | :uncertain
   partial_dates  | :uncertain
+  off_map        | :uncertain
 }
 
 pub type Kind = permit | patch | stream
@@ -170,6 +174,17 @@ fn decide_by_permits(permits: [PermitReading], radius: Length, period: Period) -
   }
 }
 
+// Names the nearest feature, if even that is beyond the map's reach. It takes no radius, or else a
+// larger one could turn this doubt into an accusation (rule 4 in NOTES.md).
+fn off_map_answer(permits: [PermitReading], nearest_area: Reading?) -> Answer? {
+  nearest = match best_permit(permits, all_time)?.reading {
+    some(permit) if not (nearest_area is some(area) and area.depth >= permit.depth) => permit
+    else => try nearest_area
+  }
+
+  if nearest.misses(map_reach) { Answer { reason: :off_map, feature: nearest } } else { none }
+}
+
 fn decide(permits: [PermitReading], areas: [Reading], radius: Length, period: Period) -> Answer {
   claim is_right_answer(permits, areas, radius, period, result)
 
@@ -179,7 +194,10 @@ fn decide(permits: [PermitReading], areas: [Reading], radius: Length, period: Pe
   }
 
   by_permits = decide_by_permits(permits, radius, period)
-  if by_permits.reason.verdict is :prohibited { return by_permits }
+  if by_permits.reason.verdict is :prohibited {
+    return off_map_answer(permits, protection) else by_permits
+  }
+
   area = protection else return by_permits
   if not area.misses(radius) { return Answer { reason: :near_edge, feature: area } }
 
@@ -258,6 +276,14 @@ pub spec fn is_barred(forest: Forest, stump: Stump) -> Bool {
     })
 }
 
+// The map has features, and the center is outside each of them by more than `distance`.
+pub spec fn is_beyond(forest: Forest, center: Point, distance: Int) -> Bool {
+  forest.permits.size + forest.patches.size + forest.streams.size > 0
+    and (every permit in forest.permits { permit.outline.depth(center) < -distance })
+    and (every patch in forest.patches { patch.outline.depth(center) < -distance })
+    and (every stream in forest.streams { stream.strip.depth(center) < -distance })
+}
+
 // The map has a feature of this kind and name, and this is the stump's depth in it.
 pub spec fn is_true_reading(forest: Forest, center: Point, reading: Reading) -> Bool {
   match reading.kind {
@@ -274,8 +300,10 @@ pub spec fn is_true_reading(forest: Forest, center: Point, reading: Reading) -> 
 }
 
 pub fn judge(forest: Forest, stump: Stump) -> Answer {
+  spec is_far = is_beyond(forest, stump.center, 10_000_000)
   claim (result.reason.verdict is :permitted) == is_clear(forest, stump)
-  claim (result.reason.verdict is :prohibited) == is_barred(forest, stump)
+  claim (result.reason.verdict is :prohibited) == (is_barred(forest, stump) and not is_far)
+  claim (result.reason is :off_map) == (is_barred(forest, stump) and is_far)
   claim match result.feature {
     some(reading) => is_true_reading(forest, stump.center, reading)
     none => forest.permits.is_empty()

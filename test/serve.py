@@ -90,9 +90,14 @@ CASES = [
         "no_permit feature=permit side=outside distance=14.15 name=P0",
     ),
     (
-        "10000000 5400000 10 2026-06-01 2026-06-30",
+        "699400 5400000 10 2026-06-01 2026-06-30",
         "prohibited",
-        "no_permit feature=permit side=outside distance=9400600.00 name=P99",
+        "no_permit feature=permit side=outside distance=100000.00 name=P99",
+    ),
+    (
+        "10000000 5400000 10 2026-06-01 2026-06-30",
+        "uncertain",
+        "off_map feature=stream side=outside distance=9400020.02 name=S0",
     ),
     (
         "500100 5400000 10000000 0000-01-01 9999-12-31",

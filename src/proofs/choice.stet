@@ -18,6 +18,12 @@ spec fn reason_by_permits(permits: [PermitReading], radius: Int, period: Period)
   if is_reached_throughout(permits, radius, period) { :near_edge } else { :partial_dates }
 }
 
+spec fn is_over_100_km_from_all(permits: [PermitReading], areas: [Reading]) -> Bool {
+  permits.size + areas.size > 0
+    and (every permit in permits { permit.reading.depth < -10_000_000 })
+    and (every area in areas { area.depth < -10_000_000 })
+}
+
 spec fn right_reason(
   permits: [PermitReading],
   areas: [Reading],
@@ -25,6 +31,10 @@ spec fn right_reason(
   period: Period,
 ) -> Reason {
   if any area in areas { area.depth > radius } { return :protected }
+  if is_over_100_km_from_all(permits, areas) and is_missed_throughout(permits, radius, period) {
+    return :off_map
+  }
+
   if not is_missed_throughout(permits, radius, period)
       and any area in areas { area.depth >= -radius } {
     return :near_edge
@@ -91,7 +101,7 @@ spec fn is_right_permit(
   match reason {
     :clear | :near_edge => is_weakest_cover(permits, period, reading)
     :partial_dates => is_top_permit(permits, period.first, period.last, reading)
-    :wrong_dates => is_nearest_permit(permits, reading)
+    :wrong_dates | :off_map => is_nearest_permit(permits, reading)
     :no_permit => if any permit in permits { permit.period.overlaps(period) } {
       is_top_permit(permits, period.first, period.last, reading)
     } else {
@@ -111,6 +121,9 @@ spec fn is_area_decisive(
   match right_reason(permits, areas, radius, period) {
     :protected => true
     :near_edge => any area in areas { area.depth >= -radius }
+    :off_map => any area in areas {
+      every permit in permits { permit.reading.depth <= area.depth }
+    }
 
     // The permits would still hold a circle that stopped just short of the area.
     :clear => any area in areas { is_held_throughout(permits, -area.depth - 1, period) }
