@@ -138,6 +138,22 @@ test "exactly 100 km is on the map, and a centimeter more is off it" {
     == "prohibited b reason=no_permit feature=permit side=outside distance=100000.00 name=West\n"
   expect reply("check c 200 100400.01 0 2026-05-01 2026-05-31")
     == "uncertain c reason=off_map feature=permit side=outside distance=100000.01 name=West\n"
+  expect reply("assess b 200 100400 0 2026-05-01 2026-05-31")
+    == "prohibited b days=2026-05-01..2026-05-31:prohibited position=barred settles=100.00\n"
+  expect reply("assess c 200 100400.01 {each(0, 100)} 2026-05-01 2026-05-31")
+    == "error c reason=off_map message=the position is over 100 km from everything on the map,"
+      + " so check the grid and the order of the coordinates\n"
+}
+
+test "any other fault is reported before off_map" {
+  (fields, reason) = each(
+    ("100.01 2026-05-01 2026-05-31", "bad_radius"),
+    ("100 2026-05-01 soon", "bad_date"),
+    ("100 2026-05-31 2026-05-01", "backward_period"),
+    ("100 2026-05-01", "bad_fields"),
+  )
+
+  expect reply("assess i 400 -200000 {fields}").starts_with("error i reason={reason} message=")
 }
 
 test "a permit that has ended is still on the map" {
@@ -177,6 +193,8 @@ test "off the map, a tie goes to a patch, and then to a stream" {
 test "nothing is off a map with no features" {
   expect reply("check k 5412300 512050 8 2026-05-01 2026-05-31", Forest {})
     == "prohibited k reason=no_permit\n"
+  expect reply("assess k 5412300 512050 8 2026-05-01 2026-05-31", Forest {})
+    == "prohibited k days=2026-05-01..2026-05-31:prohibited position=barred settles=100.00\n"
 }
 
 // Rule 4. From a radius of 100 km, the circle itself is no longer off the map.

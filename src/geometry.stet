@@ -284,6 +284,13 @@ fn Strip.margin(self, p: Point) -> Depth {
   @buffer - root_rounded_up(squared_distance_to_path(p, @course))
 }
 
+// It needs no search, even inside the strip.
+pub fn Strip.is_beyond(self, p: Point, distance: Length) -> Bool {
+  claim result == (@depth(p) < -distance)
+
+  @margin(p) < -distance
+}
+
 pub fn Strip.depth(self, p: Point) -> Depth {
   // Inside, it's the radius of the largest circle that has no spot outside the strip.
   claim every radius: Length { (radius <= result) == @has_circle(p, radius) }

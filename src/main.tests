@@ -41,6 +41,8 @@ test "swapped coordinates are off the map" {
     expect ask("handheld", "check a 5412300 512050 8.5 2026-06-01 2026-07-31")
       == "uncertain a reason=off_map feature=stream side=outside distance=6929404.33"
         + " name=Alder Creek\n"
+    expect ask("handheld", "assess a 5412300 512050 8.5 2026-06-01 2026-07-31")
+      .starts_with("error a reason=off_map message=")
   })
 }
 

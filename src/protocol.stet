@@ -17,7 +17,14 @@ table Command | max_radius: Length {
   assess      | assessment.max_radius
 }
 
-type Refusal = bad_tag | bad_fields | bad_position | bad_radius | bad_date | backward_period
+type Refusal =
+  | bad_tag
+  | bad_fields
+  | bad_position
+  | bad_radius
+  | bad_date
+  | backward_period
+  | off_map
 
 fn Refusal.message(self, command: Command) -> Text {
   match self {
@@ -28,6 +35,8 @@ fn Refusal.message(self, command: Command) -> Text {
       "the radius must be 0 to {command.max_radius / 100} meters, with at most 2 decimals"
     :bad_date => "a day must be a real date, as YYYY-MM-DD"
     :backward_period => "the last day is before the first"
+    :off_map => "the position is over 100 km from everything on the map,"
+      + " so check the grid and the order of the coordinates"
   }
 }
 
@@ -121,10 +130,16 @@ pub fn reply_to(forest: Forest, datagram: [u8]) -> Text? {
     }
   }
 
+  // `assess` refuses just the stumps that `check` answers with off_map.
   claim every stump: Stump {
     if asks(sent, :assess, stump) {
       result is some(reply)
-        and reply.bytes == assessment_text(sent[1], assessment.assess(forest, stump))
+        and reply.bytes
+          == if verdict.judge(forest, stump).reason is :off_map {
+            error_text(:assess, sent[1], :off_map)
+          } else {
+            assessment_text(sent[1], assessment.assess(forest, stump))
+          }
     }
   }
 
@@ -151,6 +166,7 @@ pub fn reply_to(forest: Forest, datagram: [u8]) -> Text? {
 
   match command {
     :check => answer_line(tag, verdict.judge(forest, stump))
+    :assess if verdict.is_far_from_map(forest, stump.center) => refusal_line(command, tag, :off_map)
     :assess => assessment_line(tag, assessment.assess(forest, stump))
   }
 }

@@ -320,3 +320,14 @@ pub fn judge(forest: Forest, stump: Stump) -> Answer {
   areas = measure_protected(forest, stump.center)
   decide(measure_permits(forest, stump.center), areas, stump.radius, stump.period)
 }
+
+// Unlike `judge`, it stops at the first feature that's within reach.
+pub fn is_far_from_map(forest: Forest, center: Point) -> Bool {
+  claim result == is_beyond(forest, center, 10_000_000)
+
+  Forest { permits, patches, streams } = forest
+  not (permits.is_empty() and patches.is_empty() and streams.is_empty())
+    and permits.all(permit => permit.outline.depth(center) < -map_reach)
+    and patches.all(patch => patch.outline.depth(center) < -map_reach)
+    and streams.all(stream => stream.strip.is_beyond(center, map_reach))
+}

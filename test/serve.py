@@ -126,9 +126,15 @@ ASSESSMENTS = [
         " spot=500050.00,5400000.00 feature=patch name=N0",
     ),
     (
-        "10000000 -10000000 100 0000-01-01 9999-12-31",
+        "699980 5449500 100 0000-01-01 9999-12-31",  # Only the map's last stream is within 100 km.
         "prohibited",
         "days=0000-01-01..9999-12-31:prohibited position=barred settles=100.00",
+    ),
+    (
+        "10000000 -10000000 100 0000-01-01 9999-12-31",
+        "error",
+        "reason=off_map message=the position is over 100 km from everything on the map,"
+        " so check the grid and the order of the coordinates",
     ),
 ]
 
