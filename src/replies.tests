@@ -132,7 +132,29 @@ fn line(verdict: Str, reason: Str, feature: Feature?) -> Text {
   "{start} feature={kind} side={side} distance={meters(depth.abs())} name={kind} {number}\n"
 }
 
+const hundred_km = 100_000_00
+
+// Of all the features, whatever their dates. The sort is stable, so an area wins a tie.
+fn World.nearest_feature(self) -> Feature? {
+  (@ranked_areas() + @ranked_permits(0, day_count)).sorted_by(feature => -feature.depth).first()
+}
+
+fn World.is_off_map(self) -> Bool {
+  @nearest_feature() is some(nearest) and -nearest.depth - @radius > hundred_km
+}
+
+fn World.gets_off_map(self) -> Bool {
+  if @is_off_map() { return true }
+
+  // Rule 4: what's uncertain with no radius can't be certain with this one.
+  World { ..self, radius: 0 }.is_off_map() and not @reply_on_map().starts_with("uncertain")
+}
+
 fn World.expected_reply(self) -> Text {
+  if @gets_off_map() { line("uncertain", "off_map", @nearest_feature()) } else { @reply_on_map() }
+}
+
+fn World.reply_on_map(self) -> Text {
   areas = @ranked_areas()
   if areas.any(area => area.depth > @radius) { return line("prohibited", "protected", areas[0]) }
 
@@ -199,7 +221,8 @@ fn World.runs(self) -> Text {
   runs.join(",")
 }
 
-// No permit reaches this far, so the outermost of these are barred, like all that lie beyond.
+// No permit reaches this far, so the outermost of these are barred, like all that lie beyond. In a
+// distant world, they all are.
 const nearest_first: List<Spot> = spots_within(75).sorted_by(p => (p.x * p.x + p.y * p.y, p.x, p.y))
 
 fn World.feature_at(self, p: Spot) -> Feature {
@@ -221,6 +244,11 @@ fn World.feature_at(self, p: Spot) -> Feature {
 }
 
 fn World.expected_assessment(self) -> Text {
+  if @gets_off_map() {
+    return "error s1 reason=off_map message=the position is over 100 km from everything on the map,"
+      + " so check the grid and the order of the coordinates\n"
+  }
+
   position = @standing(stump)
   start = "{@verdict(@radius, @first, @last)} s1 days={@runs()} position={position}"
   if position == "mixed" { return "{start}\n" }
@@ -433,4 +461,54 @@ test "reversing the points changes nothing in an assessment" (seed: Int) {
   for edit stream in turned.streams { stream.course.reverse() }
 
   expect turned.reply("assess") == random_world(seed).reply("assess")
+}
+
+fn moved(spots: [Spot], step: Spot) -> List<Spot> {
+  spots.map(spot => Spot { x: spot.x + step.x, y: spot.y + step.y })
+}
+
+fn Shape.moved(self, step: Spot) -> Shape {
+  Shape { hub: Spot { x: @hub.x + step.x, y: @hub.y + step.y }, rim: moved(@rim, step) }
+}
+
+// The features are moved 100 km away, so that the nearest may be just on either side of that limit.
+fn distant_world(seed: Int) -> World {
+  var rng = random.new(seed), world = World { ..random_world(seed), origin: stump }
+  (x, y) = [(1, 0), (0, 1), (-1, 0), (0, -1)][rng.below(4)]
+  length = hundred_km + rng.below(60)
+  step = Spot { x: x * length, y: y * length }
+  for edit permit in world.permits { permit.shape = permit.shape.moved(step) }
+  for edit patch in world.patches { patch = patch.moved(step) }
+  for edit stream in world.streams { stream.course = moved(stream.course, step) }
+
+  world
+}
+
+test "about 100 km from the features, both replies are the model's" {
+  var seen = Set<Text>()
+  for seed in 0..300 {
+    world = distant_world(seed)
+    reply = checked_reply(world)
+    expect world.reply("assess") == world.expected_assessment()
+    seen.add(reply.cut_text(" side=").0.words().list()[2..].join(" ").trim_prefix("reason="))
+  }
+
+  expect seen.keys().sorted() == [
+    "no_permit",
+    "no_permit feature=permit",
+    "off_map feature=patch",
+    "off_map feature=permit",
+    "off_map feature=stream",
+  ]
+}
+
+test "a distant stump stays uncertain as its circle grows to reach the features" (seed: Int) {
+  var world = distant_world(seed), was_uncertain = false
+  for radius in [0, 1, 5, 30, 100, hundred_km, hundred_km + 30, 2 * hundred_km] {
+    world.radius = radius
+    reply = world.reply("check")
+    expect reply == world.expected_reply()
+    if was_uncertain { expect reply.starts_with("uncertain") }
+    was_uncertain = reply.starts_with("uncertain")
+  }
 }
