@@ -130,12 +130,12 @@ pub fn reply_to(forest: Forest, datagram: [u8]) -> Text? {
     }
   }
 
-  // `assess` refuses just the stumps that `check` answers with off_map.
+  // By `assessment.refusal_agrees_with_check`, it refuses just the stumps that get off_map above.
   claim every stump: Stump {
     if asks(sent, :assess, stump) {
       result is some(reply)
         and reply.bytes
-          == if verdict.judge(forest, stump).reason is :off_map {
+          == if verdict.is_beyond(forest, stump.center, 10_000_000) {
             error_text(:assess, sent[1], :off_map)
           } else {
             assessment_text(sent[1], assessment.assess(forest, stump))

@@ -15,20 +15,24 @@ pub proof fn certain_verdicts_are_true(forest: Forest, stump: Stump, spot: Point
   claim if judge(forest, stump).reason.verdict is :permitted { is_allowed(forest, spot, day) }
   claim if judge(forest, stump).reason.verdict is :prohibited { not is_allowed(forest, spot, day) }
 
-  (center, radius) = (stump.center, stump.radius)
-  prove every permit in forest.permits {
+  depths_settle_circle(forest, stump.center, stump.radius, spot)
+}
+
+proof fn depths_settle_circle(forest: Forest, center: Point, radius: Length, spot: Point) {
+  require geometry.is_within(spot, center, radius)
+  claim every permit in forest.permits {
     settles(permit.outline.depth(center), radius, permit.outline.has(spot))
   } by {
     geometry.outline_depth_settles_circle(permit.outline, center, radius, spot)
   }
 
-  prove every patch in forest.patches {
+  claim every patch in forest.patches {
     settles(patch.outline.depth(center), radius, patch.outline.has(spot))
   } by {
     geometry.outline_depth_settles_circle(patch.outline, center, radius, spot)
   }
 
-  prove every stream in forest.streams {
+  claim every stream in forest.streams {
     settles(stream.strip.depth(center), radius, stream.strip.has(spot))
   } by {
     geometry.strip_depth_settles_circle(stream.strip, center, radius, spot)
@@ -137,4 +141,25 @@ pub proof fn reversal_changes_nothing(one: Forest, other: Forest, stump: Stump) 
   reversal_keeps_depths(one, other, center)
   prove measure_permits(other, center) == measure_permits(one, center)
   prove measure_protected(other, center) == measure_protected(one, center)
+}
+
+// Rule 9. The circle is off the map if each feature's distance, less the radius, is over 100 km.
+pub proof fn nobody_is_accused_off_the_map(forest: Forest, stump: Stump) {
+  require is_beyond(forest, stump.center, 10_000_000 + stump.radius)
+  claim judge(forest, stump).reason is :off_map
+  claim judge(forest, stump).reason.verdict is :uncertain
+}
+
+spec fn is_mapped(forest: Forest, spot: Point) -> Bool {
+  (any permit in forest.permits { permit.outline.has(spot) })
+    or (any patch in forest.patches { patch.outline.has(spot) })
+    or (any stream in forest.streams { stream.strip.has(spot) })
+}
+
+// The harm that rule 10 prevents: off_map never lets off a stump with mapped ground within 100 km.
+pub proof fn mapped_ground_gets_a_verdict(forest: Forest, stump: Stump, spot: Point) {
+  require geometry.is_within(spot, stump.center, 10_000_000), is_mapped(forest, spot)
+  claim judge(forest, stump).reason is not :off_map
+
+  depths_settle_circle(forest, stump.center, 10_000_000, spot)
 }
