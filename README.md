@@ -48,6 +48,8 @@ The reply is one line. A name or a message runs to the end of it. Either request
     error TAG reason=REASON message=MESSAGE
 
 An error's reason is bad_fields, bad_tag, bad_position, bad_radius, bad_date or backward_period.
+`assess` also refuses a stump that's [off the map](#off-the-map), with off_map, if the request has no
+other fault.
 
 ### The reply to check
 
@@ -61,6 +63,7 @@ An error's reason is bad_fields, bad_tag, bad_position, bad_radius, bad_date or 
 | prohibited | no_permit | The circle reaches no permit | The nearest that was in force, or else the nearest |
 | uncertain | near_edge | The circle touches or crosses an edge that matters | That one |
 | uncertain | partial_dates | The circle reaches a permit on some days, and none on others | The permit |
+| uncertain | off_map | The position is over 100 km from every feature. This takes the place of no_permit and wrong_dates | The nearest of any kind, in force or not |
 
 The side and the distance are those of the reported position. For a stream, they're measured from
 the edge of its strip.
@@ -87,6 +90,21 @@ prohibited if none is allowed on any day, and otherwise uncertain.
 On the sample map, `assess s18 512395 5412300 8 2026-06-01 2026-07-31` gets:
 
     uncertain s18 days=2026-06-01..2026-06-30:permitted,2026-07-01..2026-07-31:uncertain position=allowed settles=5.00 spot=512400.01,5412300.00 feature=permit name=CP-104 renewal
+
+### Off the map
+
+A handheld that swaps easting and northing, or sends longitude and latitude, usually puts the stump
+far from all that's mapped. If the position is over 100 km from every permit, patch and strip,
+whatever their dates, neither request calls it prohibited or permitted. On the sample map,
+`check a 5412300 512050 8.5 2026-06-01 2026-07-31` and the same `assess` get:
+
+    uncertain a reason=off_map feature=stream side=outside distance=6929404.33 name=Alder Creek
+    error a reason=off_map message=the position is over 100 km from everything on the map, so check the grid and the order of the coordinates
+
+That holds even if the circle comes within 100 km, since a larger radius mustn't make an uncertain
+verdict certain. A `check` whose circle reaches a permit in force gets near_edge or partial_dates.
+
+A wrong grid goes unnoticed if it lands within 100 km of a feature, or if the map has no features.
 
 ## The map
 
@@ -138,6 +156,8 @@ Of `check`, for every map and stump (src/proofs/rules.stet, and `judge` in src/v
 - The verdict, the reason and the feature are those in the table above, and ties go as NOTES.md
   says (src/proofs/choice.stet). A feature holds or misses the circle if the distance to its edge is
   more than the radius. So a patch or a strip that holds the circle overrides every permit.
+- A stump whose whole circle is over 100 km from every feature gets off_map, if there are any
+  features. One whose position is within 100 km of a feature, or of any spot in one, never does.
 - A larger radius keeps the verdict or makes it uncertain.
 - Reversing any outlines or courses of a map that's been read changes no part of the answer.
 - The feature that's named is on the map, and the distance is the true one to its outline, rounded
@@ -151,7 +171,8 @@ Of `assess`, for every map and every stump that it accepts (src/proofs/assessmen
 - The verdict and each field are exactly as described above (src/proofs/spots.stet). So a certain
   verdict is true of every spot and day, and an uncertain one has both an allowed spot and a barred
   one behind it. Beyond the limits of the coordinates, it goes as NOTES.md says.
-- Two maps that allow the same spots on the same days get the same answer, but for the feature.
+- Two maps that allow the same spots on the same days get the same answer, but for the feature, if
+  the stump is off neither.
 - If `check` is certain, the verdict is the same.
 - A larger radius keeps the verdict or makes it uncertain.
 - Reversing any outlines or courses of a map that's been read changes no part of the answer.
@@ -159,8 +180,9 @@ Of `assess`, for every map and every stump that it accepts (src/proofs/assessmen
 Of reading and replying (src/protocol.stet, src/map_file.stet and src/main.stet):
 
 - A datagram that begins with `check` or `assess`, and spells a tag and a stump exactly and within
-  the limits, gets that request's answer for that stump, in the form above. Any other that begins
-  with one of those words gets the error for its first fault. The rest get no reply.
+  the limits, gets that request's answer for that stump, in the form above. For `assess`, that's the
+  off_map error exactly when `check` would give that reason. Any other datagram that begins with one
+  of those words gets the error for its first fault. The rest get no reply.
 - A map that's accepted has exactly the features that its JSON lists, in order, with nothing
   rounded or skipped. Any JSON that has the map's form and passes its checks is accepted.
 - Each answer comes from the file that `--map` names. A datagram that's handled gets its reply
@@ -194,4 +216,5 @@ the two counters below.
 
 Two models also check the claims' own reading of the rules. src/model.tests tries every spot and day
 among boxes. src/replies.tests does that among slanted outlines and bent streams, and compares whole
-replies to both requests, starting from the map's text and the datagram's.
+replies to both requests, starting from the map's text and the datagram's. It also moves the
+features to just either side of 100 km.
