@@ -155,8 +155,10 @@ pub fn survey(forest: Forest, center: Point, reach: Length, period: Period) -> L
   var views = Map<List<Piece>, View>()
   var terms = List<Term>(), first: Int = period.first
   while first <= period.last {
-    // The terms so far cover the days before `first`, and each has the right view.
+    // The terms so far cover the days before `first`.
     invariant are_in_order(terms, period.first, first)
+
+    // Each has the right view.
     invariant every term in terms { term.is_right(forest, center, reach) }
 
     // A saved view is right for any term that has the same pieces.

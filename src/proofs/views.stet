@@ -27,6 +27,7 @@ proof fn runs_give_verdict(forest: Forest, stump: Stump, runs: [Run]) {
     == if runs.size == 1 { runs[0].verdict } else { Verdict.uncertain }
 
   if runs.size > 1 {
+    // The second run begins with a day that has another verdict.
     prove verdict_on(forest, stump.center, stump.radius, runs[1].period.first) == runs[1].verdict
   }
 }
