@@ -145,51 +145,62 @@ meanwhile, and a request that takes over 10 s gets no reply. Some maps take long
 ### Proved
 
 The proofs go from the map file's text and a datagram's bytes to the reply that's handed to the
-socket. They cover the calls that finish, and take the standard library's claims as given. A spot is
-any position in whole centimeters. For `check`, that leaves out any beyond the limits of the
-coordinates.
+socket. They take the standard library's claims as given, and share three gaps:
 
-Of `check`, for every map and stump (src/proofs/rules.stet, and `judge` in src/verdict.stet):
+- They say what a reply is, and not that it comes in time. A request that takes over 10 s gets none.
+- They go by spots, which are positions in whole centimeters, and say nothing of the ground between
+  spots. For `check`, they also leave out ground beyond the limits of the coordinates.
+- They use a formula for which spots are inside an outline. That it matches the outline's drawing is
+  [only tested](#only-tested).
+
+Of both requests, for every map and every stump that they accept (src/proofs/rules.stet and
+src/proofs/assessment_rules.stet):
 
 - If a stump is called permitted, every spot in its circle was in a permit, and in no patch or
   strip, on every day of the period. If it's called prohibited, no spot was allowed on any day.
+- A larger radius keeps the verdict or makes it uncertain.
+- Reversing any outlines or courses changes no part of the answer. That the reversed map is still
+  accepted is only tested.
+
+Of `check` (`judge` in src/verdict.stet, and src/proofs/choice.stet):
+
 - The verdict, the reason and the feature are those in the table above, and ties go as NOTES.md
-  says (src/proofs/choice.stet). A feature holds or misses the circle if the distance to its edge is
-  more than the radius. So a patch or a strip that holds the circle overrides every permit.
-- A stump whose whole circle is over 100 km from every feature gets off_map, if there are any
-  features. One whose position is within 100 km of a feature, or of any spot in one, never does.
-- A larger radius keeps the verdict or makes it uncertain.
-- Reversing any outlines or courses of a map that's been read changes no part of the answer.
-- The feature that's named is on the map, and the distance is the true one to its outline, rounded
-  up to a centimeter. That leaves out any line that's traced as often each way between two points.
-  Outside a stream's strip, it's the distance to the course, so rounded, less the buffer. Inside,
-  it's the largest radius that a request can have whose spots are all in the strip.
+  says.
+- A patch or a strip overrides every permit when the position is inside it by more than the radius.
+- If the map has features and the position is over 100 km from them all, the verdict is uncertain.
+  If the whole circle is that far out, the reason is off_map. A position within 100 km of a feature
+  never gets off_map.
+- The feature that's named is on the map, and the distance to it is right:
+  - For a permit or a patch, it's the distance to the outline, rounded up to a centimeter. A line
+    that's traced out and back between the same two points doesn't count.
+  - Outside a strip, it's the distance to the stream's course, rounded up, less the buffer.
+  - Inside a strip, it's the radius of the largest circle whose spots are all in the strip, up to
+    the limit on a radius.
 
-Of `assess`, for every map and every stump that it accepts (src/proofs/assessment_rules.stet, and
-`assess` in src/assessment.stet):
+Of `assess` (`assess` in src/assessment.stet, and src/proofs/spots.stet):
 
-- The verdict and each field are exactly as described above (src/proofs/spots.stet). So a certain
-  verdict is true of every spot and day, and an uncertain one has both an allowed spot and a barred
-  one behind it. Beyond the limits of the coordinates, it goes as NOTES.md says.
-- Two maps that allow the same spots on the same days get the same answer, but for the feature, if
-  the stump is off neither.
-- If `check` is certain, the verdict is the same.
-- A larger radius keeps the verdict or makes it uncertain.
-- Reversing any outlines or courses of a map that's been read changes no part of the answer.
+- The verdict and each field are exactly as described above. So a stump is uncertain only if some
+  spot in its circle was allowed on some day of the period, and some spot was barred on some day.
+  Ground beyond the limits of the coordinates counts as barred.
+- If two maps allow the same spots on the same days, their answers differ only in the feature that's
+  named, unless one of them refuses the stump as off the map.
+- If `check` is certain and the radius is at most 100 m, `assess` gives the same verdict.
 
 Of reading and replying (src/protocol.stet, src/map_file.stet and src/main.stet):
 
-- A datagram that begins with `check` or `assess`, and spells a tag and a stump exactly and within
-  the limits, gets that request's answer for that stump, in the form above. For `assess`, that's the
-  off_map error exactly when `check` would give that reason. Any other datagram that begins with one
-  of those words gets the error for its first fault. The rest get no reply.
+- A request that's well formed and within the limits gets the answer for exactly that stump, under
+  its own tag and in the form above. `assess` gives the off_map error instead, exactly when `check`
+  would give that reason.
+- Any other datagram whose first word is `check` or `assess` gets the error for its first fault,
+  unless it's dropped for being over 512 bytes. The rest get no reply.
 - A map that's accepted has exactly the features that its JSON lists, in order, with nothing
-  rounded or skipped. Any JSON that has the map's form and passes its checks is accepted.
-- Each answer comes from the file that `--map` names. A datagram that's handled gets its reply
-  once, addressed to its sender, and nothing else is sent.
+  rounded or skipped. A map is accepted if the JSON library can read it in the form above, and it
+  passes the checks below. Those checks are only tested.
+- Each answer comes from the file that `--map` names, as it was when the server started.
+- A datagram that's handled gets its reply once, addressed to its sender, and nothing else is sent.
 
-No index in the program's own code is out of range, and none of its arithmetic overflows, apart from
-the two counters below.
+No index in the program's own code is out of range, and none of its arithmetic overflows. That
+leaves out two counters, which are checked at run time.
 
 ### Checked at run time
 
