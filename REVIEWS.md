@@ -49,3 +49,50 @@ Unless dates are given, permits cover 2026 and requests end with `2026-06-01 202
 5. **The open question in NOTES.md stands.** With the box in item 2, `check t 200 100405 10` gets
    `off_map`, where the ticket leaves it prohibited. The program's answer is the one that SPEC.md
    allows, since the same position is uncertain with a radius of 0.
+
+## 2027-01-07, at 6cbaacf
+
+A second look at the same code, where the review above didn't go. I found no new bug. Its one bug,
+`"buffer": "1.5e3"`, is still there.
+
+### What I tried
+All of it was on the built server.
+- 100,000 requests with a byte or two changed, against a parser of my own. None was misread. The
+  only good one that it refused had a zero spelled `0E412300`.
+- 82,000 periods among short permits, around leap days, 1582, 1970 and the years 1 and 9999. Both
+  verdicts, `days` and `,more` always matched another calendar.
+- Numbers of 400 digits, and ones that would wrap at 32 or 64 bits. Maps with a byte-order mark, in
+  other encodings, or with escaped keys, deep nesting, heights, times of day and non-Latin names.
+- 600,000 requests, 20,000 senders and a flood of junk on one server, whose memory stayed flat. A
+  pause of 45 s in mid-request, a queue of 30 one-second requests, and IPv6. No reply was lost.
+- The time taken by ponds, meanders, hairpins, an outline traced from pixels, 20,000 holes, 250,000
+  permits, 50 years of renewals, and a stream in 500,000 reaches.
+- Slips that someone might make in converting a map, which gave the first two items below.
+
+### For the owner to decide
+The program does what README.md says in each of these, but they could hurt a user. Permits cover
+2026, and requests end with `2026-06-01 2026-07-31`.
+
+1. **Rings that are listed one after another can accuse the wrong person.** This is a block and two
+   small holes, each a closed ring as in GeoJSON:
+   `[[0,0],[400,0],[400,400],[0,400],[0,0], [100,300],[100,320],[120,320],[100,300], [300,100],[320,120],[320,100],[300,100]]`.
+   It loads, and the 4 hectares between the rings' first points become a third hole. Both requests
+   call `150 150 8` prohibited, though it's over 150 m from either hole. With `[0,0]` between the
+   holes, as README.md asks, it's permitted. It's an easy slip, since the same listing is right
+   with either hole alone. Three separate blocks go wrong the other way:
+   `[[0,0],[-50,0],[0,-50],[0,0], [900,0],[900,-50],[950,0],[900,0], [0,900],[0,950],[-50,900],[0,900]]`
+   has `250 250 8` permitted, 353 m from the nearest block. README.md warns only that a way back
+   through different points leaves a line, and not that it can take in or cut out an area.
+2. **A patch with swapped coordinates protects nothing, and there's no warning.** In the sample
+   map, swap the easting and northing of the nest's four corners. It loads, with the nest 6,900 km
+   from the rest, and both requests call its true middle, `512290 5412290 8`, permitted. The ticket's
+   swapped stump, `check a 5412300 512050 8.5`, is prohibited again, and not `off_map`.
+3. **A `check` is slow where two arms of one strip just meet.** Take a course from 0,-B to 3000,-B
+   and back from 3000,B to 0,B, with a point every meter along each arm and a buffer of B.
+   `check t 1500 10 8` takes 1.1 s if B is 100, where README.md gives about 30 ms for a meander with
+   that buffer. It takes 5.5 s if B is 300, and is never answered if B is 600, though `assess` says
+   prohibited in under 1 ms. The arms have to be straight and just that far apart: rounded meanders
+   with a 100 m buffer took at most 55 ms.
+4. **Long north-south edges load slowly.** A block of 500 m by 100 km, with a point every meter on
+   its long sides and up to 2 cm of noise in each, took 17 s. Turned to run east-west, it took
+   0.05 s. That's the quadratic time that README.md names, but it needs no visible zigzag.
