@@ -1,12 +1,7 @@
 # Notes
 
 ## Open questions about the spec
-- **What should a stump get if its position is over 100 km from every feature, but its circle comes
-  within 100 km of one?** The off-map ticket leaves it its old answer, which is usually prohibited.
-  But with a radius of 0 it's off the map and uncertain, so a larger radius would make it certain,
-  against rule 4 and SPEC.md. The rule is kept: where `check` would call such a stump prohibited, it
-  answers `off_map`, and so `assess` refuses it. If the circle is large enough to reach a permit in
-  force, it's uncertain anyway, and keeps its `near_edge` or `partial_dates`.
+None.
 
 ## Rules that must always hold
 The first six hold for both `check` and `assess`.
@@ -24,8 +19,8 @@ The first six hold for both `check` and `assess`.
    that cover the same spots on the same days never changes its verdict.
 8. If `check` is certain about a stump that `assess` accepts, both give the same verdict.
 9. Neither request calls a stump prohibited or permitted if it's off the map, which is when the map
-   has features, and the whole circle is over 100 km from each. Permits, patches and strips all
-   count, whatever their dates.
+   has features, and the reported position is over 100 km from each, whatever the radius. Permits,
+   patches and strips all count, whatever their dates.
 10. A stump whose reported position is within 100 km of some feature never gets `off_map`.
 
 ## Other rules that a user would notice

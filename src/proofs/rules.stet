@@ -143,11 +143,13 @@ pub proof fn reversal_changes_nothing(one: Forest, other: Forest, stump: Stump) 
   prove measure_protected(other, center) == measure_protected(one, center)
 }
 
-// Rule 9. The circle is off the map if each feature's distance, less the radius, is over 100 km.
+// Rule 9. The reason can be another only if the circle comes within 100 km of a feature.
 pub proof fn nobody_is_accused_off_the_map(forest: Forest, stump: Stump) {
-  require is_beyond(forest, stump.center, 10_000_000 + stump.radius)
-  claim judge(forest, stump).reason is :off_map
+  require is_beyond(forest, stump.center, 10_000_000)
   claim judge(forest, stump).reason.verdict is :uncertain
+  claim if is_beyond(forest, stump.center, 10_000_000 + stump.radius) {
+    judge(forest, stump).reason is :off_map
+  }
 }
 
 spec fn is_mapped(forest: Forest, spot: Point) -> Bool {
