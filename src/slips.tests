@@ -1,4 +1,5 @@
 // Slips that people make in writing a map, from the map's text to the refusal or the reply.
+import random { Rng }
 import ./map_file
 import ./protocol
 
@@ -73,4 +74,52 @@ test "two rings load, and so do more if the outline comes back out of each" {
   drawn = each("{block} {first_hole}", "{block} {first_hole} 0,0 {second_hole}")
   expect check(map_of(permit(corners(drawn))), "150 150 8")
     == "permitted t reason=clear feature=permit side=inside distance=150.00 name=P\n"
+}
+
+// Small triangles in a row from west to east. Their first points can all be seen from 0,0.
+fn random_row(edit rng: Rng, count: Int) -> List<Corners> {
+  List.filled_by(count, i => {
+    (x, y) = (100 * (i + 1), 2000 + rng.below(100))
+    [(x, y), (x + 5, y + 20), (x - 5, y + 20)]
+  })
+}
+
+fn is_permitted(map: Str, spot: (Int, Int)) -> Bool {
+  check(map, "{spot.0} {spot.1} 0").starts_with("permitted")
+}
+
+// What someone means by some rings is the same however they're listed: a ring inside another is a
+// hole, and any other is a block. Each ring is read here from a map of its own.
+test "a map that loads permits just the ground that its rings enclose" (seed: Int) {
+  var rng = random.new(seed)
+  row = random_row(edit rng, 1 + rng.below(5))
+  rings = if rng.below(2) == 0 {
+    [corners("0,0 700,0 700,2200 0,2200")] + row.map(hole => hole[..1] + hole[1..].reversed())
+  } else {
+    [corners("0,0 -50,0 0,-50")] + row
+  }
+
+  comes_back = rng.below(2) == 0
+  var outline = rings[0] + [(0, 0)]
+  for ring in rings[1..] {
+    outline += ring + [ring[0]]
+    if comes_back { outline.push((0, 0)) }
+  }
+
+  (start, doubled) = (rng.below(outline.size), rng.below(outline.size))
+  outline = outline[start..] + outline[..start]
+  outline.insert(doubled, outline[doubled])
+  if rng.below(2) == 0 { outline.reverse() }
+
+  map = map_of(permit(outline))
+  if complaint(map) != "accepted" {
+    expect rings.size > 2 and not comes_back
+    return
+  }
+
+  between = List.filled_by(20, _ => (1 + rng.below(699), 1 + rng.below(1999)))
+  for spot in row.map(ring => (ring[0].0, ring[0].1 + 15)) + between {
+    enclosing = rings.count(ring => is_permitted(map_of(permit(ring)), spot))
+    expect is_permitted(map, spot) == (enclosing == 1)
+  }
 }
