@@ -1,7 +1,11 @@
 # Notes
 
 ## Open questions about the spec
-None.
+- **Should rings in turn be refused if they're also in the form that README.md asks for?** That takes
+  two rings that begin at the same point, as in a block from A, a hole, a hole that touches the block
+  at A, and another hole. The ticket says both that such a list is refused and that the form still
+  loads. It loads, since each line between its rings is traced out and back, so its verdicts are
+  right.
 
 ## Rules that must always hold
 The first six hold for both `check` and `assess`.
@@ -22,6 +26,8 @@ The first six hold for both `check` and `assess`.
    has features, and the reported position is over 100 km from each, whatever the radius. Permits,
    patches and strips all count, whatever their dates.
 10. A stump whose reported position is within 100 km of some feature never gets `off_map`.
+11. A map is refused, and never gets a verdict, if it has one of the slips that README.md lists.
+12. An outline is accepted or refused alike when it's reversed, or begun at another of its points.
 
 ## Other rules that a user would notice
 - The map and the handheld use one flat grid in meters. The server converts nothing.
@@ -59,5 +65,7 @@ The first six hold for both `check` and `assess`.
 - A map is refused if an outline has a doubtful inside: it crosses itself, has a hole or an island
   that runs the wrong way, encloses nothing, or closes off any ground with a line that it traces
   twice.
+- The points of a closed ring all differ, so one that touches itself doesn't count towards three rings
+  in turn. Nor do two that follow each other from the same point, since it counts just once.
 - A map is refused if it has an unknown or a repeated field. A name is 1 to 200 bytes of printable
   text, and needn't be unique, since a stream may be mapped in several reaches.

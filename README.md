@@ -126,6 +126,19 @@ A way back through different points, as in A-B-C out and C-A back, stays an edge
 to that line, and can be uncertain near it. `assess` counts the spots on it as part of the permit or
 the patch, even where the line runs outside the rest. So list the same points both ways.
 
+### Slips that are refused
+
+The server exits with 2, and says where the slip is and how to mend it.
+
+- **Three or more closed rings in turn,** as GeoJSON lists them, in a permit or a patch. The lines
+  from each ring to the next would take in or cut out the ground between them. A closed ring is three
+  or more different points, and then the first again. The outline is read as a loop, and a point
+  that's repeated at once counts as one. Two rings load. For more, come back out of each hole or
+  island the same way before going to the next. An outline that lists only some of its rings in turn
+  may go unnoticed.
+
+### Speed
+
 A typical map of a million points loads in under a second. A `check` takes about 7 ms, and an
 `assess` up to about 30 ms, also on a slanted line between two permits. Other handhelds wait
 meanwhile, and a request that takes over 10 s gets no reply. Some maps take longer:

@@ -4,7 +4,18 @@
 // between two regions to have the inside on just one side. The winding count says the same if the
 // outline runs along each such line once, and always has the inside on the same hand.
 
-import ./geometry { Edge, Point, leftward, max_coordinate }
+import ./geometry { Edge, Outline, Point, leftward, max_coordinate }
+
+pub type Fault = ambiguous | rings_in_turn
+
+pub fn Fault.message(self) -> Text {
+  match self {
+    :ambiguous =>
+      "must go once around some ground without crossing itself, and the other way around any hole"
+    :rings_in_turn => "lists three or more closed rings in turn, so come back out of each hole or"
+      + " island the same way before going to the next"
+  }
+}
 
 fn west(edge: Edge) -> Int { min(edge.from.x, edge.to.x) }
 
@@ -98,21 +109,62 @@ fn borders_agree(laps: Map<Edge, Int>) -> Bool {
   not directions.is_empty()
 }
 
-// Whether the outline encloses some ground, and leaves no doubt which. It may touch itself.
-pub fn is_unambiguous(outline: [Point]) -> Bool {
-  if crosses_itself(outline) { return false }
-  edges = edges_of(outline)
+// For each point of the loop, the size of the closed ring that begins there, if one does. That's
+// three or more different points, and then the first again.
+fn ring_sizes(points: [Point]) -> List<Int?> {
+  var sizes = List<Int?>.filled(points.size, none), last_seen = Map<Point, Int>()
+  var different_from = 0  // No point from here to `end` is listed twice.
+  for end in 0..2 * points.size {
+    start = replace(edit last_seen.get_or_insert(points[end % points.size], -1), end)
+    if start >= points.size { break }
+    if start < different_from { continue }
+    if end - start >= 3 { sizes[start] = end - start + 1 }
+    different_from = start + 1
+  }
+
+  sizes
+}
+
+// Whether the loop is nothing but closed rings, and the lines from each to the next draw one more.
+// With two rings they don't, since the second line goes back along the first.
+fn has_rings_in_turn(points: [Point]) -> Bool {
+  var sizes = ring_sizes(points)
+  for start in 0..points.size {
+    // No two rings end at the same place, so each need only be followed once.
+    var firsts = List<Point>(), at = start
+    while at < start + points.size and sizes[at % points.size].take() is some(size) {
+      firsts.push(points[at % points.size])
+      at += size
+    }
+
+    if at == start + points.size and firsts.size >= 3 and not Outline(firsts).border().is_empty() {
+      return true
+    }
+  }
+
+  false
+}
+
+fn is_cut(edge: Edge, corners: [Point]) -> Bool {
+  var pieces = 0
+  each_piece(edge, corners, _ => pieces += 1)
+  pieces > 1
+}
+
+// There's none if the outline encloses some ground, and leaves no doubt which. It may touch itself.
+pub fn fault_in(outline: Outline) -> Fault? {
+  edges = edges_of(outline.corners)
   var corners = edges.map(edge => edge.from)
   corners.sort_by_int(rank)
   corners.dedup()
 
-  // Most outlines never touch themselves, and those need no more work.
-  var is_cut = false
-  for edge in edges {
-    each_piece(edge, corners, piece => if piece != edge { is_cut = true })
-  }
+  // Each closed ring repeats a corner.
+  repeats = edges.size - corners.size
+  if repeats >= 3 and has_rings_in_turn(edges.map(edge => edge.from)) { return :rings_in_turn }
+  if corners.size < 3 or crosses_itself(outline.corners) { return :ambiguous }
 
-  if corners.size == edges.size and not is_cut { return corners.size >= 3 }
+  // Most outlines never touch themselves, and those need no more work.
+  if repeats == 0 and not edges.any(edge => is_cut(edge, corners)) { return none }
 
   var laps = Map<Edge, Int>()
   for edge in edges {
@@ -122,5 +174,5 @@ pub fn is_unambiguous(outline: [Point]) -> Bool {
     })
   }
 
-  borders_agree(laps)
+  if borders_agree(laps) { none } else { :ambiguous }
 }

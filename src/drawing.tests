@@ -1,4 +1,4 @@
-import ./geometry { Coordinate, Outline }
+import ./geometry { Coordinate }
 
 type Small = Int where -20 <= it <= 20
 type Corners = List<(Small, Small)> where 3 <= it.size <= 8
@@ -28,15 +28,17 @@ test "the sweep finds a crossing if trying every pair of edges does" (pairs: Cor
 }
 
 // Takes points such as "0,0 9,0 0,9", and expects the same result when they're reversed.
-fn accepts(drawn: Str) -> Bool {
+fn fault_of(drawn: Str) -> Fault? {
   corners = drawn.words().map(word => {
     numbers = word.split(',').filter_map(number => number.to_int())
     Point { x: numbers[0], y: numbers[1] }
   })
 
-  expect is_unambiguous(corners.reversed()) == is_unambiguous(corners)
-  is_unambiguous(corners)
+  expect fault_in(Outline(corners.reversed())) == fault_in(Outline(corners))
+  fault_in(Outline(corners))
 }
+
+fn accepts(drawn: Str) -> Bool { fault_of(drawn) is none }
 
 test "an outline may repeat a point, and have holes, islands and spurs" {
   expect accepts("0,0 9,0 9,0 9,9 0,0")
@@ -67,5 +69,10 @@ test "no ground may be traced twice, in either direction" {
 }
 
 test "an outline has to enclose something" {
-  expect not accepts(each("", "1,1 1,1 1,1", "0,0 9,0 0,0", "0,0 4,4 9,9", "0,0 9,0 9,9 9,0"))
+  expect not accepts(each("1,1 1,1 1,1", "0,0 9,0 0,0", "0,0 4,4 9,9", "0,0 9,0 9,9 9,0"))
+}
+
+test "rings may begin at one corner, if the outline comes back there from each of the others" {
+  (block, corner_hole) = ("0,0 90,0 90,90 0,90 0,0", "0,0 40,50 50,40 0,0")
+  expect accepts("{block} 60,10 70,20 70,10 60,10 {corner_hole} 10,60 10,70 20,70 10,60")
 }

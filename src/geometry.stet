@@ -158,6 +158,16 @@ pub fn Outline.new(take corners: List<Point>) -> Outline {
   Outline { corners, on_border }
 }
 
+// Its edges, without the lines that it traces out and back.
+pub fn Outline.border(self) -> List<Edge> {
+  var edges = List<Edge>()
+  for i, is_on_border in @on_border {
+    if is_on_border { edges.push(edge_from(@corners, i)) }
+  }
+
+  edges
+}
+
 fn squared_length(a: Point, b: Point) -> Int {
   claim result >= 0
 

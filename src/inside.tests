@@ -5,7 +5,7 @@
 // Its lines run along a grid or its diagonals, where pixels are exact. The code also gets each
 // drawing skewed and enlarged, so that it meets other slopes.
 import random
-import ./drawing
+import ./drawing { Fault }
 import ./geometry { Outline, Point }
 
 data Spot { x: Int, y: Int }
@@ -161,15 +161,57 @@ fn View.point(self, spot: Spot) -> Point {
   }
 }
 
+// Tries every way to cut the points into closed rings, and returns the rings' first points.
+fn ring_starts(points: [Spot]) -> List<Spot>? {
+  if points.is_empty() { return [] }
+  for last in 3..points.size {
+    if points[last] != points[0] or Set.of(points[..last]).size != last { continue }
+    if ring_starts(points[last + 1..]) is some(rest) { return [points[0]] + rest }
+  }
+
+  none
+}
+
+fn has_rings_in_turn(corners: [Spot]) -> Bool {
+  var points = copy corners
+  points.dedup()
+  if points.first() == points.last() { _ = points.pop() }
+  for start in 0..points.size {
+    starts = ring_starts(points[start..] + points[..start]) else continue
+    if starts.size >= 3 and not without_retraced(lines_between(starts)).is_empty() { return true }
+  }
+
+  false
+}
+
+// Expects the same result when the points are reversed, or begin at any other of them.
+fn fault_any_way(corners: [Point]) -> Fault? {
+  fault = drawing.fault_in(Outline(corners))
+  for start in 0..corners.size {
+    turned = corners[start..] + corners[..start]
+    expect drawing.fault_in(Outline(turned)) == fault
+    expect drawing.fault_in(Outline(turned.reversed())) == fault
+  }
+
+  fault
+}
+
 // Compares the code with the model, and returns whether the outline is accepted.
 fn compare(corners: [Spot], size: Int) -> Bool {
   lines = lines_between(corners)
   picture = draw(lines, size)
-  is_readable = picture.is_readable()
+  fault: Fault? = if has_rings_in_turn(corners) {
+    :rings_in_turn
+  } else if not picture.is_readable() {
+    :ambiguous
+  } else {
+    none
+  }
+
   for view in View.all {
     outline = Outline(corners.map(corner => view.point(corner)))
-    expect drawing.is_unambiguous(outline.corners) == is_readable
-    if not is_readable { continue }
+    expect drawing.fault_in(outline) == fault
+    if fault is not none { continue }
     under_ink = draw(without_retraced(lines), size).signs()
     for index, sign in picture.signs() {
       side = if sign == 0 { under_ink[index] } else { sign }
@@ -177,7 +219,7 @@ fn compare(corners: [Spot], size: Int) -> Bool {
     }
   }
 
-  is_readable
+  fault is none
 }
 
 // Tries each way to go on from `corners`, and counts the outlines that are accepted.
@@ -240,4 +282,28 @@ test "outlines with holes, islands and spurs are read as they're drawn" (seed: I
 
 test "the grown outlines do touch themselves" {
   expect [1, 2, 3, 4, 5].sum(seed => grow_outline(seed).size) > 5 * 12
+}
+
+test "a grown outline is accepted from any of its points, in either direction" (seed: Int) {
+  expect fault_any_way(grow_outline(seed).map(corner => View.upright.point(corner))) is none
+}
+
+// There are only nine points, so rings often share them. Some rings are too short, repeat a point,
+// or have a stray point after them.
+test "rings in turn are found wherever the list begins" {
+  var rng = random.new(1), found = 0
+  for _ in 0..2000 {
+    var corners = List<Spot>()
+    for _ in 0..1 + rng.below(5) {
+      ring = List.filled_by(2 + rng.below(4), _ => Spot { x: rng.below(3), y: rng.below(3) })
+      corners += ring + [ring[0]]
+      if rng.below(10) == 0 { corners.push(corners[0]) }
+    }
+
+    is_found = fault_any_way(corners.map(corner => View.upright.point(corner))) == :rings_in_turn
+    expect is_found == has_rings_in_turn(corners)
+    if is_found { found += 1 }
+  }
+
+  expect found > 20
 }

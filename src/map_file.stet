@@ -4,9 +4,9 @@ part proofs/map_text
 
 import json { Json }
 import time { Date }
-import ./drawing
 import ./forest { Forest, Patch, Period, Permit, Stream }
 import ./geometry { Meters, Outline, Point, Strip }
+import ./slips
 
 // A name ends a reply's one line, and has to fit in a datagram with it.
 type Name = Text where is_name(it), "must be 1 to 200 bytes of printable text on one line"
@@ -16,10 +16,8 @@ type Position = [Axis; 2]
 type Course = List<Position> where it.size >= 2
 type Buffer = Meters where 0 <= it <= 10_000_000
 
-// Corners that are listed out of order, or a hole that runs the wrong way, would enclose the wrong
-// ground.
 type Corners = List<Position>
-  where is_outline(it),
+  where it.size >= 3,
     "must go once around some ground without crossing itself, and the other way around any hole"
 
 data PermitEntry { name: Name, first_day: Date, last_day: Date, outline: Corners }
@@ -41,10 +39,6 @@ fn is_name(text: Str) -> Bool {
 
 fn points(positions: [Position]) -> List<Point> {
   positions.map(position => Point { x: position[0].units, y: position[1].units })
-}
-
-fn is_outline(positions: [Position]) -> Bool {
-  positions.size >= 3 and drawing.is_unambiguous(points(positions))
 }
 
 fn PermitEntry.permit(self) -> Permit {
@@ -78,13 +72,14 @@ pub fn parse(source: [u8]) -> Forest {
   }
 
   claim every file: MapFile {
-    if is_utf8(text) and json.means_strictly(text, file) { succeeds and file.describes(result) }
+    if is_utf8(text) and json.means_strictly(text, file) and slips.has_none(file.forest()) {
+      succeeds and file.describes(result)
+    }
   }
 
-  claim if succeeds {
-    (every permit in result.permits { drawing.is_unambiguous(permit.outline.corners) })
-      and (every patch in result.patches { drawing.is_unambiguous(patch.outline.corners) })
-  }
+  claim if succeeds { slips.has_none(result) }
 
-  json.decode_strict<MapFile>(source).forest()
+  forest = json.decode_strict<MapFile>(source).forest()
+  slips.refuse_any(forest)
+  forest
 }

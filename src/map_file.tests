@@ -62,6 +62,7 @@ test "a bad permit is refused, with its place in the file" {
 test "a bad outline is refused, with its place in the file" {
   expect complaint("10.25", each("10.255", "10000000.01", "1, 2")).contains("permits[0].outline[1]")
   expect complaint("[0, 0], ", "").contains("permits[0].outline")
+  expect complaint("[1, 1], [2, 1], [1, 2]", "").contains("patches[0].outline")
   expect complaint("[1, 2]]", "[1, 2], [2, 2]]").contains("patches[0].outline")
   expect complaint("[1, 2]]", "[2, 2], [1, 2], [1, 1]]") == "accepted"
 }
