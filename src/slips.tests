@@ -123,3 +123,45 @@ test "a map that loads permits just the ground that its rings enclose" (seed: In
     expect is_permitted(map, spot) == (enclosing == 1)
   }
 }
+
+const sample: [u8] = embed "../sample/forest.json"
+
+fn sample_with(before: Str, after: Str) -> Text {
+  text = sample.utf8_lossy()
+  expect text.contains(before)
+  text.replace(before, after)
+}
+
+const grid_advice = "check the grid and the order of the coordinates"
+
+test "a patch with swapped coordinates is refused by name" {
+  refusal = complaint(
+    sample_with(
+      "[[512250, 5412250], [512330, 5412250], [512330, 5412330], [512250, 5412330]]",
+      "[[5412250, 512250], [5412250, 512330], [5412330, 512330], [5412330, 512250]]",
+    )
+  )
+
+  expect refusal.contains("Goshawk nest") and refusal.contains(grid_advice)
+}
+
+test "a stream with a stray point is refused by name" {
+  refusal = complaint(sample_with("[512500, 5411950]", "[512500, 5411950], [0, 0]"))
+  expect refusal.contains("Alder Creek") and refusal.contains(grid_advice)
+}
+
+fn block_and_stream(course: Str) -> Text {
+  stream = "\{\"name\": \"S\", \"buffer\": 30, \"course\": {course}}"
+  map_of(permit(corners("0,0 400,0 400,400 0,400")), streams: stream)
+}
+
+test "a map may span 2,000 km, not counting buffers" {
+  course = each("[[2000000,0],[2000000,100]]", "[[0,-1999600],[100,-1999600]]")
+  expect check(block_and_stream(course), "150 150 8")
+    == "permitted t reason=clear feature=permit side=inside distance=150.00 name=P\n"
+}
+
+test "a map may not span a centimeter more" {
+  course = each("[[2000000.01,0],[2000000,100]]", "[[0,-1999600.01],[100,-1999600]]")
+  expect complaint(block_and_stream(course)).contains(grid_advice)
+}
