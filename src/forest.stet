@@ -1,7 +1,7 @@
 // What the map says about a forest.
 
 import time { DayNumber }
-import ./geometry { Outline, Strip }
+import ./geometry { Outline, Point, Strip }
 
 // Both of its end days belong to a period.
 pub data Period { first: DayNumber, last: DayNumber } where first <= last
@@ -28,4 +28,20 @@ pub data Forest {
   permits: List<Permit> = [],
   patches: List<Patch> = [],
   streams: List<Stream> = [],
+}
+
+// It's a point of some outline or course.
+pub spec fn Forest.lists(self, p: Point) -> Bool {
+  (any permit in @permits { permit.outline.corners.has(p) })
+    or (any patch in @patches { patch.outline.corners.has(p) })
+    or (any stream in @streams { stream.strip.course.has(p) })
+}
+
+// No point is over 2,000 km east or north of another.
+pub spec fn Forest.is_in_one_region(self) -> Bool {
+  every one: Point, other: Point {
+    if @lists(one) and @lists(other) {
+      one.x - other.x <= 2_000_000_00 and one.y - other.y <= 2_000_000_00
+    }
+  }
 }

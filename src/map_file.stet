@@ -78,6 +78,7 @@ pub fn parse(source: [u8]) -> Forest {
   }
 
   claim if succeeds { slips.has_none(result) }
+  claim if succeeds { result.is_in_one_region() }
 
   forest = json.decode_strict<MapFile>(source).forest()
   slips.refuse_any(forest)
