@@ -111,8 +111,10 @@ fn borders_agree(laps: Map<Edge, Int>) -> Bool {
 
 // For each point of the loop, the size of the closed ring that begins there, if one does. That's
 // three or more different points, and then the first again.
-fn ring_sizes(points: [Point]) -> List<Int?> {
-  var sizes = List<Int?>.filled(points.size, none), last_seen = Map<Point, Int>()
+fn ring_sizes(points: [Point]) -> List<Size?> {
+  claim result.size == points.size
+
+  var sizes = List<Size?>.filled(points.size, none), last_seen = Map<Point, Int>()
   var different_from = 0  // No point from here to `end` is listed twice.
   for end in 0..2 * points.size {
     start = replace(edit last_seen.get_or_insert(points[end % points.size], -1), end)
