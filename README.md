@@ -136,6 +136,9 @@ The server exits with 2, and says where the slip is and how to mend it.
   that's repeated at once counts as one. Two rings load. For more, come back out of each hole or
   island the same way before going to the next. An outline that lists only some of its rings in turn
   may go unnoticed.
+- **Eastings, or northings, that span over 2,000 km.** Every point of every outline and course
+  counts, and buffers don't. It usually means swapped coordinates or a stray point, so the message
+  names a feature at each extreme. A misplaced feature goes unnoticed within the 2,000 km.
 
 ### Speed
 

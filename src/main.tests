@@ -92,6 +92,15 @@ test "it doesn't start without a map that it can read" {
   })
 }
 
+test "it doesn't start with a slip in the map, and says where that is" {
+  stray = sample_map.replace("[512500, 5411950]", "[512500, 5411950], [0, 0]")
+  scenarios.run(main, autostart: false, files: [("stray.json", stray)], () => {
+    outcome = run_command("--listen 127.0.0.1:8090 --map stray.json")
+    expect outcome.exit_code == 2 and outcome.stdout == ""
+    expect outcome.stderr.contains(`from "Alder Creek" in streams[0] to "CP-104" in permits[0]`)
+  })
+}
+
 test "it stops cleanly when it's told to" {
   with_server(() => {
     since = checkpoint()

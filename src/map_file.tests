@@ -1,6 +1,6 @@
 const sample = """
   \{"permits": [\{"name": "Björk 7", "first_day": "1970-01-02", "last_day": "1970-01-03",
-                "outline": [[0, 0], [10.25, 0], [0, -10000000]]}],
+                "outline": [[0, 0], [10.25, 0], [0, -1000000]]}],
    "patches": [\{"name": "nest", "outline": [[1, 1], [2, 1], [1, 2]]}],
    "streams": [\{"name": "creek", "buffer": 7.5, "course": [[3, 4], [5, 6]]}]}
   """
@@ -12,7 +12,7 @@ fn complaint(before: Str, after: Str) -> Text {
 }
 
 test "a map is read exactly" {
-  corners = [Point { x: 0, y: 0 }, Point { x: 1025, y: 0 }, Point { x: 0, y: -1_000_000_000 }]
+  corners = [Point { x: 0, y: 0 }, Point { x: 1025, y: 0 }, Point { x: 0, y: -100_000_000 }]
   expect parse(sample).permits
     == [Permit { name: "Björk 7", period: Period { first: 1, last: 2 }, outline: Outline(corners) }]
 }
@@ -23,6 +23,14 @@ test "patches and streams are read exactly" {
 
   course = [Point { x: 300, y: 400 }, Point { x: 500, y: 600 }]
   expect parse(sample).streams == [Stream { name: "creek", strip: Strip { course, buffer: 750 } }]
+}
+
+test "a map may lie at the limits of the coordinates" {
+  stream = `{"name": "creek", "buffer": 10000000, "course": [[1e7, -1e7], [8e6, -8e6]]}`
+  far = geometry.max_coordinate
+  course = [Point { x: far, y: -far }, Point { x: 800_000_000, y: -800_000_000 }]
+  expect parse("\{\"permits\": [], \"patches\": [], \"streams\": [{stream}]}").streams
+    == [Stream { name: "creek", strip: Strip { course, buffer: far } }]
 }
 
 test "a number may be spelled in any exact way, and is never rounded or guessed" {
@@ -74,7 +82,7 @@ test "an unknown field is refused" {
 // Each of these was once accepted, and let a stump at 50 50 be called permitted.
 test "an outline that leaves a doubt about its inside is refused" {
   square = "[0, 0], [100, 0], [100, 100], [0, 100], [0, 0]"
-  permit = "[0, 0], [10.25, 0], [0, -10000000]"
+  permit = "[0, 0], [10.25, 0], [0, -1000000]"
   hole_same_way = "{square}, [40, 40], [60, 40], [60, 60], [40, 60], [40, 40]"
   expect complaint(permit, hole_same_way).contains("permits[0].outline")
 

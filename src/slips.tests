@@ -165,3 +165,33 @@ test "a map may not span a centimeter more" {
   course = each("[[2000000.01,0],[2000000,100]]", "[[0,-1999600.01],[100,-1999600]]")
   expect complaint(block_and_stream(course)).contains(grid_advice)
 }
+
+type Kind = permits | patches | streams
+
+fn entry(kind: Kind, name: Str, points: [(Int, Int)]) -> Text {
+  match kind {
+    :permits => permit(points, name)
+    :patches => patch(points, name)
+    :streams => "\{\"name\": \"{name}\", \"buffer\": 0, \"course\": {json_points(points)}}"
+  }
+}
+
+// Only one point of each is far out, and neither is 2,000 km from the features in the middle.
+test "the refusal names the feature at each extreme, whatever its kind" {
+  (low, high, axis) = (each(Kind.all), each(Kind.all), each(Axis.all))
+  (lowest, highest) = match axis {
+    :easting => ("0,0 -1000000,5 0,9", "0,0 1000001,5 0,9")
+    :northing => ("0,0 5,-1000000 9,0", "0,0 5,1000001 9,0")
+  }
+
+  lists = Kind.all.map(kind => {
+    var entries: List<Text> = [entry(kind, "Middle", corners("0,0 9,0 0,9"))]
+    if kind == low { entries.push(entry(kind, "Low", corners(lowest))) }
+    if kind == high { entries.push(entry(kind, "Höjd 2", corners(highest))) }
+    entries.join(", ")
+  })
+
+  expect complaint(map_of(lists[0], lists[1], lists[2]))
+    == "the {axis.name}s span over 2,000 km, from \"Low\" in {low.name}[1]"
+      + " to \"Höjd 2\" in {high.name}[{if low == high { 2 } else { 1 }}], so {grid_advice}"
+}
