@@ -195,3 +195,16 @@ test "the refusal names the feature at each extreme, whatever its kind" {
     == "the {axis.name}s span over 2,000 km, from \"Low\" in {low.name}[1]"
       + " to \"Höjd 2\" in {high.name}[{if low == high { 2 } else { 1 }}], so {grid_advice}"
 }
+
+test "a way back through different points is refused" {
+  drawn =
+    each("0,0 100,0 150,0 200,0 300,0 300,100 200,100 200,0 100,0 100,100 0,100", "0,0 9,0 7,0 7,7")
+
+  expect_refused(corners(drawn), "list the same points both ways")
+}
+
+test "a way back through the same points is no edge" {
+  drawn = "0,0 100,0 150,0 200,0 300,0 300,100 200,100 200,0 150,0 100,0 100,100 0,100"
+  expect check(map_of(permit(corners(drawn))), "150 3 5")
+    == "prohibited t reason=no_permit feature=permit side=outside distance=50.00 name=P\n"
+}
