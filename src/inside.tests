@@ -149,6 +149,16 @@ fn Picture.is_readable(self) -> Bool {
     and (laps.all((_, count) => count == 1) or laps.all((_, count) => count == -1))
 }
 
+// An edge counts as part of its shape. One with the outside on both sides would permit or protect a
+// bare line, and one with the inside on both would put the stumps near it in doubt.
+fn Picture.has_inside_on_one_side(self) -> Bool {
+  shading = @shading()
+  @strokes.all(stroke => {
+    (left, right) = @sides(stroke)
+    shading.get(left) != shading.get(right)
+  })
+}
+
 type View = upright | skewed
 
 fn View.point(self, spot: Spot) -> Point {
@@ -212,7 +222,9 @@ fn compare(corners: [Spot], size: Int) -> Bool {
     outline = Outline(corners.map(corner => view.point(corner)))
     expect drawing.fault_in(outline) == fault
     if fault is not none { continue }
-    under_ink = draw(without_retraced(lines), size).signs()
+    border = draw(without_retraced(lines), size)
+    expect border.has_inside_on_one_side()
+    under_ink = border.signs()
     for index, sign in picture.signs() {
       side = if sign == 0 { under_ink[index] } else { sign }
       expect outline.depth(view.point(picture.spot(index))).sign() == side
@@ -244,17 +256,21 @@ test "every outline of up to six corners on nine points is read as it's drawn" {
 }
 
 // Returns a way from `start` and back to it: out along a line, around a triangle or a square, and
-// home. It may skip the line or the ring, or go around again in either direction.
+// home. It may skip the line or the ring, go around again in either direction, or stop on the way
+// out or on both ways.
 fn detour(edit rng: random.Rng, start: Spot) -> List<Spot> {
-  gate = start.moved(rng.below(8), rng.below(3) * pitch)
+  way = rng.below(8)
+  (stop, gate) = (start.moved(way, pitch), start.moved(way, rng.below(3) * pitch))
   (direction, side) = (rng.below(8), (1 + rng.below(2)) * pitch)
   turn = direction + if rng.below(2) == 0 { 2 } else { -2 }
   var ring: List<Spot> = [gate.moved(direction, side), gate.moved(turn, side)]
   if rng.below(2) == 0 { ring.insert(1, ring[0].moved(turn, side)) }
-  match rng.below(8) {
+  match rng.below(10) {
     0 => [gate, start]
     1 => [gate] + ring + [gate] + ring + [gate, start]
     2 => [gate] + ring + [gate] + ring.reversed() + [gate, start]
+    3 => [stop, gate] + ring + [gate, start]
+    4 => [stop, gate] + ring + [gate, stop, start]
     else => [gate] + ring + [gate, start]
   }
 }
