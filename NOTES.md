@@ -60,8 +60,7 @@ The first six hold for both `check` and `assess`.
 - An outline may run either way, and may repeat a point. It may touch itself, and go in to a hole or
   out to an island and come back the same way. A hole runs the opposite way to the ring around it,
   and an island the same way as the rest. A line that's traced out and back between the same two
-  points isn't an edge, so it neither permits nor protects any ground.
-- A way back through different points, as in A-B-C out and C-A back, stays an edge.
+  points isn't an edge, so it neither permits nor protects any ground, and it may run along one.
 - A map is refused if an outline has a doubtful inside: it crosses itself, has a hole or an island
   that runs the wrong way, encloses nothing, or closes off any ground with a line that it traces
   twice.

@@ -122,10 +122,6 @@ For a hole, an outline goes in to it, around it the opposite way, and back out t
 points. That way in isn't an edge. A map is refused if an outline leaves any doubt about its inside
 (NOTES.md has the cases).
 
-A way back through different points, as in A-B-C out and C-A back, stays an edge. `check` measures
-to that line, and can be uncertain near it. `assess` counts the spots on it as part of the permit or
-the patch, even where the line runs outside the rest. So list the same points both ways.
-
 ### Slips that are refused
 
 The server exits with 2, and says where the slip is and how to mend it.
@@ -139,6 +135,10 @@ The server exits with 2, and says where the slip is and how to mend it.
 - **Eastings, or northings, that span over 2,000 km.** Every point of every outline and course
   counts, and buffers don't. It usually means swapped coordinates or a stray point, so the message
   names a feature at each extreme. A misplaced feature goes unnoticed within the 2,000 km.
+- **Two edges that run along each other** for any length, in a permit or a patch, as in A-B-C out
+  and C-A back. That line would count as part of the shape, so list the same points both ways.
+  Meeting at a point is fine. A way back that misses the way out, even by a rounded centimeter,
+  encloses a sliver, which may go unnoticed.
 
 ### Speed
 

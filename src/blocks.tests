@@ -122,15 +122,12 @@ test "a circle that reaches past the limits of the grid isn't permitted" {
       + " settles=5.00 spot=9999990.00,10000000.01 feature=permit name=Corner\n"
 }
 
-test "a way back through different points stays an edge, so the spots on it are the patch's" {
-  (is_retraced, verdict) = each((true, "permitted"), (false, "uncertain"))
+test "a patch's line that's traced out and back has no spots" {
   var forest = blocks()
   nest = forest.patches[0].outline.corners
   (bend, tip) = (Point { x: 100_00, y: 200_00 }, Point { x: 100_00, y: 300_00 })
-  var corners = nest + [bend, tip]
-  if is_retraced { corners.push(bend) }
-  forest.patches[0].outline = Outline(corners + [nest[3]])
-  expect reply("assess k 105 250 15 2026-05-01 2026-05-31", forest).starts_with("{verdict} k ")
+  forest.patches[0].outline = Outline(nest + [bend, tip, bend, nest[3]])
+  expect reply("assess k 105 250 15 2026-05-01 2026-05-31", forest).starts_with("permitted k ")
 }
 
 test "exactly 100 km is on the map, and a centimeter more is off it" {

@@ -6,7 +6,7 @@
 
 import ./geometry { Edge, Outline, Point, leftward, max_coordinate }
 
-pub type Fault = ambiguous | rings_in_turn
+pub type Fault = ambiguous | rings_in_turn | overlap
 
 pub fn Fault.message(self) -> Text {
   match self {
@@ -14,6 +14,7 @@ pub fn Fault.message(self) -> Text {
       "must go once around some ground without crossing itself, and the other way around any hole"
     :rings_in_turn => "lists three or more closed rings in turn, so come back out of each hole or"
       + " island the same way before going to the next"
+    :overlap => "has two edges that run along each other, so list the same points both ways"
   }
 }
 
@@ -25,6 +26,10 @@ fn east(edge: Edge) -> Int { max(edge.from.x, edge.to.x) }
 fn rank(p: Point) -> Int { p.x * (2 * max_coordinate + 1) + p.y }
 
 fn is_rising(edge: Edge) -> Bool { rank(edge.from) < rank(edge.to) }
+
+fn made_rising(edge: Edge) -> Edge {
+  if is_rising(edge) { edge } else { edge.back() }
+}
 
 // Whether the ends of `other` are on opposite sides of the line of `edge`, with neither on it.
 fn splits(edge: Edge, other: Edge) -> Bool {
@@ -56,7 +61,7 @@ fn crosses_itself(corners: [Point]) -> Bool {
 // Cuts the edge at each corner that's on it, and visits the pieces, which run the way that it does.
 // `corners` is in order of rank, with no repeats.
 fn each_piece(edge: Edge, corners: [Point], visit: fn(Edge)) {
-  rising = if is_rising(edge) { edge } else { edge.back() }
+  rising = made_rising(edge)
   var from = rising.from
   for to in corners[corners.partition_point(corner => rank(corner) <= rank(from))..] {
     if leftward(to, edge.from, edge.to) != 0 { continue }
@@ -153,6 +158,18 @@ fn is_cut(edge: Edge, corners: [Point]) -> Bool {
   pieces > 1
 }
 
+// Whether two different edges run along each other, and so share a piece.
+fn has_overlap(border: [Edge], corners: [Point]) -> Bool {
+  var owners = Map<Edge, Edge>(), is_shared = false
+  for edge in border.map(made_rising) {
+    each_piece(edge, corners, piece => {
+      if owners.get_or_insert(piece, edge) != edge { is_shared = true }
+    })
+  }
+
+  is_shared
+}
+
 // There's none if the outline encloses some ground, and leaves no doubt which. It may touch itself.
 pub fn fault_in(outline: Outline) -> Fault? {
   edges = edges_of(outline.corners)
@@ -168,13 +185,15 @@ pub fn fault_in(outline: Outline) -> Fault? {
   // Most outlines never touch themselves, and those need no more work.
   if repeats == 0 and not edges.any(edge => is_cut(edge, corners)) { return none }
 
-  var laps = Map<Edge, Int>()
+  var laps = Map<Edge, Int>(), has_cut = false
   for edge in edges {
     each_piece(edge, corners, piece => {
+      if piece != edge { has_cut = true }
       laps.get_or_insert(piece, 0) += 1
       laps.get_or_insert(piece.back(), 0) -= 1
     })
   }
 
-  if borders_agree(laps) { none } else { :ambiguous }
+  if not borders_agree(laps) { return :ambiguous }
+  if has_cut and has_overlap(outline.border(), corners) { :overlap } else { none }
 }

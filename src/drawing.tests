@@ -46,7 +46,20 @@ test "an outline may repeat a point, and have holes, islands and spurs" {
   expect accepts("0,0 9,0 9,9 0,9 0,5 3,6 3,4 0,5")          // a hole at the edge
   expect accepts("0,0 9,0 9,9 5,0 0,9")                      // a corner on another edge
   expect accepts("0,0 2,0 2,2 5,5 9,5 9,9 5,5 2,2")          // an island
-  expect accepts("0,0 9,0 7,0 7,7")                          // a spur
+  expect accepts("0,0 7,0 9,0 7,0 7,7")                      // a spur
+}
+
+test "two edges may not run along each other" {
+  expect fault_of("0,0 9,0 7,0 7,7") == :overlap
+  expect fault_of("0,0 9,0 9,9 0,9 0,0 2,2 4,4 4,6 6,6 6,4 4,4") == :overlap  // the way to a hole
+  expect fault_of("0,0 6,0 3,0 9,0 9,9") == :overlap                          // to and fro
+  expect fault_of("0,0 4,0 4,4 4,2 4,1 4,6 0,6") == :overlap                  // north and south
+}
+
+test "a line that's traced out and back may run along an edge, or along another such line" {
+  expect accepts("0,0 5,0 0,0 9,0 9,9")
+  expect accepts("0,0 9,0 0,0 9,0 9,9")
+  expect accepts("0,0 -5,0 0,0 -9,0 0,0 9,0 9,9")
 }
 
 test "a hole has to run the other way, and an island the same way" {

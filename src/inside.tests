@@ -149,6 +149,10 @@ fn Picture.is_readable(self) -> Bool {
     and (laps.all((_, count) => count == 1) or laps.all((_, count) => count == -1))
 }
 
+fn Picture.has_overlap(self) -> Bool {
+  Set.of(@strokes.map(stroke => (stroke.middle, stroke.direction % 4))).size < @strokes.size
+}
+
 // An edge counts as part of its shape. One with the outside on both sides would permit or protect a
 // bare line, and one with the inside on both would put the stumps near it in doubt.
 fn Picture.has_inside_on_one_side(self) -> Bool {
@@ -210,10 +214,13 @@ fn fault_any_way(corners: [Point]) -> Fault? {
 fn compare(corners: [Spot], size: Int) -> Bool {
   lines = lines_between(corners)
   picture = draw(lines, size)
+  border = draw(without_retraced(lines), size)
   fault: Fault? = if has_rings_in_turn(corners) {
     :rings_in_turn
   } else if not picture.is_readable() {
     :ambiguous
+  } else if border.has_overlap() {
+    :overlap
   } else {
     none
   }
@@ -222,7 +229,6 @@ fn compare(corners: [Spot], size: Int) -> Bool {
     outline = Outline(corners.map(corner => view.point(corner)))
     expect drawing.fault_in(outline) == fault
     if fault is not none { continue }
-    border = draw(without_retraced(lines), size)
     expect border.has_inside_on_one_side()
     under_ink = border.signs()
     for index, sign in picture.signs() {
@@ -300,8 +306,14 @@ test "the grown outlines do touch themselves" {
   expect [1, 2, 3, 4, 5].sum(seed => grow_outline(seed).size) > 5 * 12
 }
 
-test "a grown outline is accepted from any of its points, in either direction" (seed: Int) {
-  expect fault_any_way(grow_outline(seed).map(corner => View.upright.point(corner))) is none
+test "an outline is accepted or refused alike from any of its points, either way" (seed: Int) {
+  var rng = random.new(seed)
+  grown = grow_outline(seed)
+  expect fault_any_way(grown.map(corner => View.upright.point(corner))) is none
+  for at, start in grown {
+    candidate = grown[..at + 1] + detour(edit rng, start) + grown[at + 1..]
+    _ = fault_any_way(candidate.map(corner => View.upright.point(corner)))
+  }
 }
 
 // There are only nine points, so rings often share them. Some rings are too short, repeat a point,
