@@ -146,8 +146,10 @@ A typical map of a million points loads in under a second. A `check` takes about
 `assess` up to about 30 ms, also on a slanted line between two permits. Other handhelds wait
 meanwhile, and a request that takes over 10 s gets no reply. Some maps take longer:
 
-- A `check` inside a strip needs a search, which grows with the buffer and the course's points. It
-  takes up to about 30 ms in a meander with a 100 m buffer and a point every meter.
+- A `check` inside a strip needs a search, which grows with the buffer and the course's points. With
+  a point every meter and a 100 m buffer, it takes up to about 15 ms, also where two arms of the strip
+  just meet. Between such arms it takes about 0.1 s with a 600 m buffer, and 0.5 s with 2 km or with a
+  point every 10 cm. It takes several seconds with a 10 km buffer, or a point every centimeter.
 - An outline loads in quadratic time if many of its edges span the same eastings. A zigzag of 40,000
   corners takes 3 s.
 - A `check` goes through all the permits again for each renewal in its period. A century of one-day

@@ -1,4 +1,5 @@
 import math { pi }
+import random
 
 fn points(pairs: [(Coordinate, Coordinate)]) -> List<Point> {
   pairs.map(((x, y)) => Point { x, y })
@@ -112,10 +113,10 @@ fn plain_distance_to_course(p: Point, course: [Point]) -> F64 {
 }
 
 // Tries every spot, and stops just short of the nearest that's outside the strip.
-fn plain_way_out(p: Point, strip: Strip) -> F64 {
+fn plain_way_out(p: Point, strip: Strip, extent: Int = 40) -> F64 {
   var least = F64.infinity()
-  for x in -40..=40 {
-    for y in -40..=40 {
+  for x in -extent..=extent {
+    for y in -extent..=extent {
       distance = F64(x - p.x).hypot(F64(y - p.y))
       if distance >= least { continue }
       if plain_distance_to_course(Point { x, y }, strip.course) > F64(strip.buffer) {
@@ -139,6 +140,27 @@ test "a strip's depth is the distance to its edge" (
   p = Point { x, y }
   way_in = plain_distance_to_course(p, strip.course) - F64(buffer)
   expect F64(strip.depth(p)) == if way_in > 0.0 { -way_in } else { plain_way_out(p, strip) }
+}
+
+// The circle is large enough to be cut into tiles before it's read by rows. The arms slant and
+// waver, so that their strips may overlap, just meet, or leave a stray spot between them.
+test "a strip's depth is exact where two arms just meet" (seed: Int) {
+  var rng = random.new(seed), course = List<Point>()
+  (buffer, rise, step) = (25 + rng.below(15), rng.below(3), [10, 20, 80][rng.below(3)])
+  apart = (F64(2 * buffer) * F64(rise).hypot(10.0) / 10.0).to_int_clamped(0, 100) + rng.below(3)
+  is_wavy = rng.below(2) == 0
+  for (side, y) in [(1, -buffer), (-1, apart - buffer)] {
+    for x in -80..=80 by step {
+      waver = if is_wavy { rng.below(2) } else { 0 }
+      course.push(Point { x: side * x, y: y + side * x * rise / 10 + side * waver })
+    }
+  }
+
+  if rng.below(2) == 0 { course = course.map(p => Point { x: p.y, y: p.x }) }
+  p = Point { x: rng.below(21) - 10, y: rng.below(21) - 10 }
+  strip = Strip { course, buffer }
+  way_in = plain_distance_to_course(p, course) - F64(buffer)
+  expect F64(strip.depth(p)) == if way_in > 0.0 { -way_in } else { plain_way_out(p, strip, 110) }
 }
 
 // Tries each spot of the piece, and then of its halves, and so on down to single spots.

@@ -124,9 +124,7 @@ fn strip_piece(edges: [Edge], buffer: Length, tile: Tile) -> Piece {
     if tile.has(spot) { result.covers(spot) == is_near_any(spot, edges, buffer) }
   }
 
-  Tile { low, high } = tile
-  middle = Point { x: low.x + (high.x - low.x) / 2, y: low.y + (high.y - low.y) / 2 }
-  reach = (high.x - middle.x) + (high.y - middle.y)
+  (middle, reach) = (tile.middle(), tile.reach())
   proof probe_settles_tile(tile, middle, reach, buffer)
   nearby = edges.filter(edge => edge.is_near(middle, buffer + reach))
 
