@@ -1,3 +1,5 @@
+import random { Rng }
+
 const sample = """
   \{"permits": [\{"name": "Björk 7", "first_day": "1970-01-02", "last_day": "1970-01-03",
                 "outline": [[0, 0], [10.25, 0], [0, -1000000]]}],
@@ -38,6 +40,46 @@ test "a number may be spelled in any exact way, and is never rounded or guessed"
 
   doubtful = each("7.5000000000000000000001", "75e-3", "null", `7.5, "buffer": 0`)
   expect complaint("7.5", doubtful).contains("streams[0].buffer")
+}
+
+// Any JSON number, with few enough digits that many are within the limits.
+fn random_number(edit rng: Rng) -> Text {
+  var number = "{["", "", "-"][rng.below(3)]}{[0, rng.below(10), rng.below(9999)][rng.below(3)]}"
+  if rng.below(2) == 0 {
+    number += ".{rng.below(1000)}{"0".repeat(rng.below(3) * 15)}"
+  }
+
+  if rng.below(3) == 0 { return number }
+  exponent = [rng.below(4), rng.below(9), 412_300][rng.below(3)]
+  mark = ["e", "E", "e+", "e-", "E-"][rng.below(5)]
+  "{number}{mark}{exponent.zero_pad(rng.below(6))}"
+}
+
+fn parsed_with(before: Str, after: Str) -> Forest? {
+  expect sample.contains(before)
+  parse(sample.replace(before, after)) catch _ { none }
+}
+
+test "a number in quotes is read just as it is without them, anywhere in a map" (seed: Int) {
+  var rng = random.new(seed)
+  for (before, place) in [
+    ("10.25", "#"),
+    ("-1000000", "#"),
+    ("[2, 1]", "[#, 1]"),
+    ("[1, 2]", "[1, #]"),
+    ("7.5", "#"),
+    ("[3, 4]", "[#, 4]"),
+    ("[5, 6]", "[5, #]"),
+  ] {
+    number = random_number(edit rng)
+    expect parsed_with(before, place.replace("#", "\"{number}\""))
+      == parsed_with(before, place.replace("#", number))
+  }
+}
+
+test "nothing but a number is read from quotes" {
+  text = each("", " 7", "7 ", "+7", "07", ".5", "7.", "7e", "0x7", "7,5", "NaN", `\"7\"`)
+  expect complaint("7.5", "\"{text}\"").contains("streams[0].buffer")
 }
 
 test "a map that's cut short, or has more after it, is refused" {
