@@ -5,16 +5,17 @@ part proofs/map_text
 import json { Json }
 import time { Date }
 import ./forest { Forest, Patch, Period, Permit, Stream }
-import ./geometry { Meters, Outline, Point, Strip }
+import ./geometry { Outline, Point, Strip }
+import ./map_number { Number }
 import ./slips
 
 // A name ends a reply's one line, and has to fit in a datagram with it.
 type Name = Text where is_name(it), "must be 1 to 200 bytes of printable text on one line"
 
-type Axis = Meters where -10_000_000 <= it <= 10_000_000
+type Axis = Number where -10_000_000 <= it.meters() <= 10_000_000, "must be -10000000 to 10000000"
 type Position = [Axis; 2]
 type Course = List<Position> where it.size >= 2
-type Buffer = Meters where 0 <= it <= 10_000_000
+type Buffer = Number where 0 <= it.meters() <= 10_000_000, "must be 0 to 10000000"
 
 type Corners = List<Position>
   where it.size >= 3,
@@ -38,7 +39,7 @@ fn is_name(text: Str) -> Bool {
 }
 
 fn points(positions: [Position]) -> List<Point> {
-  positions.map(position => Point { x: position[0].units, y: position[1].units })
+  positions.map(position => Point { x: position[0].meters().units, y: position[1].meters().units })
 }
 
 fn PermitEntry.permit(self) -> Permit {
@@ -49,7 +50,7 @@ fn PermitEntry.permit(self) -> Permit {
 fn PatchEntry.patch(self) -> Patch { Patch { name: @name, outline: Outline(points(@outline)) } }
 
 fn StreamEntry.stream(self) -> Stream {
-  Stream { name: @name, strip: Strip { course: points(@course), buffer: @buffer.units } }
+  Stream { name: @name, strip: Strip { course: points(@course), buffer: @buffer.meters().units } }
 }
 
 fn MapFile.forest(self) -> Forest {

@@ -77,8 +77,26 @@ test "a number in quotes is read just as it is without them, anywhere in a map" 
   }
 }
 
+test "a digit in quotes may be escaped" { expect parsed_with("7.5", `"\u0037.5"`) == parse(sample) }
+
 test "nothing but a number is read from quotes" {
-  text = each("", " 7", "7 ", "+7", "07", ".5", "7.", "7e", "0x7", "7,5", "NaN", `\"7\"`)
+  text = each(
+    "",
+    " 7",
+    "7 ",
+    "+7",
+    "07",
+    "-00",
+    ".5",
+    "-.0",
+    "7.",
+    "7.e1",
+    "7e",
+    "0x7",
+    "7,5",
+    "NaN",
+    `\"7\"`,
+  )
   expect complaint("7.5", "\"{text}\"").contains("streams[0].buffer")
 }
 

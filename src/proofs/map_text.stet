@@ -3,7 +3,7 @@ part of map_file
 
 spec fn are_same_points(positions: [Position], points: [Point]) -> Bool {
   points.size == positions.size and every i, position in positions {
-    points[i].x == position[0].units and points[i].y == position[1].units
+    points[i].x == position[0].meters().units and points[i].y == position[1].meters().units
   }
 }
 
@@ -20,7 +20,7 @@ spec fn PatchEntry.describes(self, patch: Patch) -> Bool {
 
 spec fn StreamEntry.describes(self, stream: Stream) -> Bool {
   stream.name == @name
-    and stream.strip.buffer == @buffer.units
+    and stream.strip.buffer == @buffer.meters().units
     and are_same_points(@course, stream.strip.course)
 }
 
