@@ -3,6 +3,9 @@
 // Its lines divide the ground into regions. Someone who looks at the drawing takes each line
 // between two regions to have the inside on just one side. The winding count says the same if the
 // outline runs along each such line once, and always has the inside on the same hand.
+//
+// Two slips make a clear drawing of the wrong ground, so they're looked for as well: closed rings
+// that are listed in turn, and a way back through different points.
 
 import ./geometry { Edge, Outline, Point, leftward, max_coordinate }
 
@@ -44,9 +47,8 @@ fn edges_of(corners: [Point]) -> List<Edge> {
   edges
 }
 
-// Whether two edges cross between their ends.
-fn crosses_itself(corners: [Point]) -> Bool {
-  var edges = edges_of(corners)
+// Whether two edges cross between their ends. It leaves them sorted from west to east.
+fn crosses_itself(edit edges: List<Edge>) -> Bool {
   edges.sort_by_int(west)
   for i, edge in edges {
     for other in edges[i + 1..] {
@@ -81,6 +83,7 @@ fn turns_before(one: Edge, other: Edge) -> Bool {
 // piece in both directions. They're all joined up, so a region has only one border.
 fn regions_to_left(pieces: [Edge]) -> Map<Edge, Int> {
   var next = Map<Edge, Edge>()
+  next.reserve(pieces.size)
   for _, fan in pieces.group_by(piece => piece.from) {
     var around = copy fan
     around.sort_with(turns_before)
@@ -88,6 +91,7 @@ fn regions_to_left(pieces: [Edge]) -> Map<Edge, Int> {
   }
 
   var regions = Map<Edge, Int>()
+  regions.reserve(pieces.size)
   for region, start in pieces {
     var piece = start
     while not regions.has(piece) {
@@ -158,10 +162,10 @@ fn is_cut(edge: Edge, corners: [Point]) -> Bool {
   pieces > 1
 }
 
-// Whether two different edges run along each other, and so share a piece.
-fn has_overlap(border: [Edge], corners: [Point]) -> Bool {
+// Whether two different edges run along each other, and so share a piece. All of them are rising.
+fn has_overlap(edges: [Edge], corners: [Point]) -> Bool {
   var owners = Map<Edge, Edge>(), is_shared = false
-  for edge in border.map(made_rising) {
+  for edge in edges {
     each_piece(edge, corners, piece => {
       if owners.get_or_insert(piece, edge) != edge { is_shared = true }
     })
@@ -170,9 +174,10 @@ fn has_overlap(border: [Edge], corners: [Point]) -> Bool {
   is_shared
 }
 
-// There's none if the outline encloses some ground, and leaves no doubt which. It may touch itself.
+// There's none if the outline encloses some ground, leaves no doubt which, and has neither slip. It
+// may touch itself.
 pub fn fault_in(outline: Outline) -> Fault? {
-  edges = edges_of(outline.corners)
+  var edges = edges_of(outline.corners)
   var corners = edges.map(edge => edge.from)
   corners.sort_by_int(rank)
   corners.dedup()
@@ -180,20 +185,22 @@ pub fn fault_in(outline: Outline) -> Fault? {
   // Each closed ring repeats a corner.
   repeats = edges.size - corners.size
   if repeats >= 3 and has_rings_in_turn(edges.map(edge => edge.from)) { return :rings_in_turn }
-  if corners.size < 3 or crosses_itself(outline.corners) { return :ambiguous }
+  if corners.size < 3 or crosses_itself(edit edges) { return :ambiguous }
 
   // Most outlines never touch themselves, and those need no more work.
   if repeats == 0 and not edges.any(edge => is_cut(edge, corners)) { return none }
 
-  var laps = Map<Edge, Int>(), has_cut = false
+  // Only an edge that's cut, or is a piece of one, can run along another.
+  var laps = Map<Edge, Int>(), suspects = Set<Edge>()
   for edge in edges {
     each_piece(edge, corners, piece => {
-      if piece != edge { has_cut = true }
+      if piece != edge { suspects.extend([made_rising(edge), made_rising(piece)]) }
       laps.get_or_insert(piece, 0) += 1
       laps.get_or_insert(piece.back(), 0) -= 1
     })
   }
 
   if not borders_agree(laps) { return :ambiguous }
-  if has_cut and has_overlap(outline.border(), corners) { :overlap } else { none }
+  border = outline.border().map(made_rising).filter(edge => suspects.has(edge))
+  if has_overlap(border, corners) { :overlap } else { none }
 }

@@ -7,12 +7,17 @@ fn points(pairs: [(Coordinate, Coordinate)]) -> List<Point> {
   pairs.map(((x, y)) => Point { x, y })
 }
 
+fn has_crossing(corners: [Point]) -> Bool {
+  var edges = edges_of(corners)
+  crosses_itself(edit edges)
+}
+
 test "an outline may touch itself, but not cross" {
-  expect crosses_itself(points([(0, 0), (9, 0), (0, 9), (9, 9)]))
+  expect has_crossing(points([(0, 0), (9, 0), (0, 9), (9, 9)]))
 
   around_hole = [(0, 0), (90, 0), (90, 90), (0, 90), (0, 0), (30, 30), (30, 60), (60, 30), (30, 30)]
   outline = Outline(around_hole.map(((x, y)) => Point { x, y }))
-  expect not crosses_itself(outline.corners)
+  expect not has_crossing(outline.corners)
   expect outline.depth(Point { x: 35, y: 35 }) == -5
 }
 
@@ -23,8 +28,8 @@ test "the sweep finds a crossing if trying every pair of edges does" (pairs: Cor
     to: corners[(i + 1) % corners.size],
   })
 
-  expect crosses_itself(corners) == edges.any(a => edges.any(b => splits(a, b) and splits(b, a)))
-  expect crosses_itself(corners) == crosses_itself(corners.reversed())
+  expect has_crossing(corners) == edges.any(a => edges.any(b => splits(a, b) and splits(b, a)))
+  expect has_crossing(corners) == has_crossing(corners.reversed())
 }
 
 // Takes points such as "0,0 9,0 0,9", and expects the same result when they're reversed.

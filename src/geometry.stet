@@ -133,6 +133,7 @@ fn count_each(edges: [Edge]) -> Map<Edge, Int> {
   claim every edge: Edge { (result.get(edge) else 0) == edges.count_of(edge) }
 
   var counts = Map<Edge, Int>()
+  counts.reserve(edges.size)
   for edge in edges { counts.increment(edge) }
 
   counts

@@ -3,7 +3,7 @@
 import system
 import ./drawing { Fault }
 import ./forest { Forest }
-import ./geometry { Point }
+import ./geometry { Point, max_coordinate }
 
 // 2,000 km. A swapped or stray point is usually farther than this from the rest of the map.
 const max_spread = 2_000_000_00
@@ -24,7 +24,7 @@ fn Axis.of(self, p: Point) -> Int {
   }
 }
 
-// The features that have the smallest and the largest coordinate.
+// `low` and `high` are features that have the smallest and the largest coordinate.
 pub data TooSpreadOut { axis: Axis, low: LogLine, high: LogLine }
 
 pub TooSpreadOut is Shown {
@@ -34,64 +34,104 @@ pub TooSpreadOut is Shown {
   }
 }
 
-data Feature { list: Str, index: Int, name: Str, points: [Point] } where points.size > 0
-
-// It gives the place as well, since a name needn't be unique.
-fn Feature.label(self) -> LogLine { "{@name} in {@list}[{@index}]" }
-
-fn Feature.least(self, axis: Axis) -> Int {
-  axis.of(@points.min_by(p => axis.of(p)) else panic("a feature has points"))
+// The smallest and the largest coordinates so far. Until there's a point, they're the wrong way
+// around.
+data Bounds {
+  low: Point = Point { x: max_coordinate, y: max_coordinate },
+  high: Point = Point { x: -max_coordinate, y: -max_coordinate },
 }
 
-fn Feature.most(self, axis: Axis) -> Int {
-  axis.of(@points.max_by(p => axis.of(p)) else panic("a feature has points"))
+spec fn Bounds.has(self, p: Point) -> Bool { @low.x <= p.x <= @high.x and @low.y <= p.y <= @high.y }
+
+// Each side is where it began, or at one of the forest's points.
+spec fn Bounds.is_tight(self, forest: Forest) -> Bool {
+  (@low.x == max_coordinate or any p: Point { forest.lists(p) and p.x == @low.x })
+    and (@low.y == max_coordinate or any p: Point { forest.lists(p) and p.y == @low.y })
+    and (@high.x == -max_coordinate or any p: Point { forest.lists(p) and p.x == @high.x })
+    and (@high.y == -max_coordinate or any p: Point { forest.lists(p) and p.y == @high.y })
 }
 
-fn features_of(forest: Forest) -> List<Feature> {
+fn Bounds.take_in(edit self, points: [Point]) {
   claim every p: Point {
-    forest.lists(p) == any feature in result { feature.points.has(p) }
+    if points.has(p) or (old self).has(p) { @has(p) }
   }
 
-  var features = List<Feature>()
-  for index, permit in forest.permits {
-    features.push(Feature {
-      list: "permits",
-      index,
-      name: permit.name,
-      points: permit.outline.corners,
-    })
-  }
+  claim @low.x == old @low.x or any p in points { p.x == @low.x }
+  claim @low.y == old @low.y or any p in points { p.y == @low.y }
+  claim @high.x == old @high.x or any p in points { p.x == @high.x }
+  claim @high.y == old @high.y or any p in points { p.y == @high.y }
 
-  for index, patch in forest.patches {
-    features.push(Feature {
-      list: "patches",
-      index,
-      name: patch.name,
-      points: patch.outline.corners,
-    })
+  for p in points {
+    @low = Point { x: min(@low.x, p.x), y: min(@low.y, p.y) }
+    @high = Point { x: max(@high.x, p.x), y: max(@high.y, p.y) }
   }
-
-  for index, stream in forest.streams {
-    features.push(Feature {
-      list: "streams",
-      index,
-      name: stream.name,
-      points: stream.strip.course,
-    })
-  }
-
-  features
 }
 
-fn refuse_spread(features: [Feature], axis: Axis) {
-  claim succeeds == every one in features, other in features {
-    every a in one.points, b in other.points { axis.of(a) - axis.of(b) <= max_spread }
+fn bounds_of(forest: Forest) -> Bounds {
+  claim result.is_tight(forest)
+  claim every p: Point {
+    if forest.lists(p) { result.has(p) }
   }
 
-  low = features.min_by(feature => feature.least(axis)) else return
-  high = features.max_by(feature => feature.most(axis)) else return
-  if high.most(axis) - low.least(axis) > max_spread {
-    fail TooSpreadOut { axis, low: low.label(), high: high.label() }
+  var bounds = Bounds {}
+  for permit in forest.permits {
+    invariant bounds.is_tight(forest)
+
+    bounds.take_in(permit.outline.corners)
+  }
+
+  for patch in forest.patches {
+    invariant bounds.is_tight(forest)
+
+    bounds.take_in(patch.outline.corners)
+  }
+
+  for stream in forest.streams {
+    invariant bounds.is_tight(forest)
+
+    bounds.take_in(stream.strip.course)
+  }
+
+  bounds
+}
+
+// Names a feature that has a point at this coordinate. It gives the place in the file as well,
+// since a name needn't be unique.
+fn feature_at(forest: Forest, axis: Axis, coordinate: Int) -> LogLine {
+  for i, permit in forest.permits {
+    if permit.outline.corners.any(p => axis.of(p) == coordinate) {
+      return "{permit.name} in permits[{i}]"
+    }
+  }
+
+  for i, patch in forest.patches {
+    if patch.outline.corners.any(p => axis.of(p) == coordinate) {
+      return "{patch.name} in patches[{i}]"
+    }
+  }
+
+  for i, stream in forest.streams {
+    if stream.strip.course.any(p => axis.of(p) == coordinate) {
+      return "{stream.name} in streams[{i}]"
+    }
+  }
+
+  panic("each of a map's bounds comes from a point")
+}
+
+fn refuse_spread(forest: Forest) {
+  claim succeeds == forest.is_in_one_region()
+
+  bounds = bounds_of(forest)
+  for axis in [Axis.easting, :northing] {
+    (least, most) = (axis.of(bounds.low), axis.of(bounds.high))
+    if most - least > max_spread {
+      fail TooSpreadOut {
+        axis,
+        low: feature_at(forest, axis, least),
+        high: feature_at(forest, axis, most),
+      }
+    }
   }
 }
 
@@ -122,7 +162,5 @@ pub fn refuse_any(forest: Forest) {
   claim succeeds == has_none(forest)
 
   refuse_bad_outlines(forest)
-  features = features_of(forest)
-  refuse_spread(features, :easting)
-  refuse_spread(features, :northing)
+  refuse_spread(forest)
 }
