@@ -157,9 +157,9 @@ fn has_rings_in_turn(points: [Point]) -> Bool {
 }
 
 fn is_cut(edge: Edge, corners: [Point]) -> Bool {
-  var pieces = 0
-  each_piece(edge, corners, _ => pieces += 1)
-  pieces > 1
+  var is_whole = true
+  each_piece(edge, corners, piece => is_whole = piece == edge)
+  not is_whole
 }
 
 // Whether two different edges run along each other, and so share a piece. All of them are rising.

@@ -211,7 +211,8 @@ test "a way back through the same points is no edge" {
 
 test "a buffer in quotes may have an exponent" {
   expect check(sample_with(`"buffer": 30`, `"buffer": "1.5e3"`), "512050 5412300 8")
-    == "prohibited t reason=protected feature=stream side=inside distance=1300.00 name=Alder Creek\n"
+    == "prohibited t reason=protected feature=stream side=inside distance=1300.00"
+      + " name=Alder Creek\n"
 }
 
 test "a coordinate in quotes may have an exponent" {
