@@ -1,11 +1,11 @@
 # Notes
 
 ## Open questions about the spec
-- **Should rings in turn be refused if they're also in the form that README.md asks for?** That takes
-  two rings that begin at the same point, as in a block from A, a hole, a hole that touches the block
-  at A, and another hole. The ticket says both that such a list is refused and that the form still
-  loads. It loads, since each line between its rings is traced out and back, so its verdicts are
-  right.
+- **Should rings in turn be refused if they're also in the form that README.md asks for?** That
+  takes two rings that begin at the same point, as in a block from A, a hole, a hole that touches
+  the block at A, and another hole. The ticket says both that such a list is refused and that the
+  form still loads. It loads, since each line between its rings is traced out and back, so its
+  verdicts are right.
 
 ## Rules that must always hold
 The first six hold for both `check` and `assess`.
@@ -43,7 +43,8 @@ The first six hold for both `check` and `assess`.
 - A period that runs past a permit's end is uncertain, since the tree may have been cut in time.
 - Patches and streams have no dates. They hold on every day and against every permit.
 - A number that's finer than a centimeter is refused, in a request or a map. It's never rounded.
-  `8.500` and `1.5e3` are read exactly, and in a map a number may be in quotes.
+  `8.500` and `1.5e3` are read exactly, and in a map a number in quotes is read just as it is
+  without them. So `"+7"` and `".5"` are refused, as JSON has no such numbers.
 - A datagram gets no reply if it's over 512 bytes, or its first word isn't `check` or `assess`.
 - An error has the tag `?` if the request's tag was missing or bad.
 - If the map has no permits, a `no_permit` answer ends after its reason.
@@ -64,7 +65,9 @@ The first six hold for both `check` and `assess`.
 - A map is refused if an outline has a doubtful inside: it crosses itself, has a hole or an island
   that runs the wrong way, encloses nothing, or closes off any ground with a line that it traces
   twice.
-- The points of a closed ring all differ, so one that touches itself doesn't count towards three rings
-  in turn. Nor do two that follow each other from the same point, since it counts just once.
+- The points of a closed ring all differ, so one that touches itself doesn't count towards three
+  rings in turn. Nor do two that follow each other from the same point, since it counts just once.
+- A map with several faults is refused for one. A fault in its JSON or a field comes first, then one
+  in an outline, and then its span. Of an outline's, rings in turn come first and an overlap last.
 - A map is refused if it has an unknown or a repeated field. A name is 1 to 200 bytes of printable
   text, and needn't be unique, since a stream may be mapped in several reaches.

@@ -110,7 +110,7 @@ A wrong grid goes unnoticed if it lands within 100 km of a feature, or if the ma
 
 It's a JSON file like [sample/forest.json](sample/forest.json). All three lists have to be there,
 even if they're empty. A point is `[easting, northing]`, on a flat grid such as one UTM zone, and
-numbers have the same limits as in a request.
+numbers have the same limits as in a request. A number may be in quotes.
 
 | List | Each entry has |
 |-|-|
@@ -124,14 +124,14 @@ points. That way in isn't an edge. A map is refused if an outline leaves any dou
 
 ### Slips that are refused
 
-The server exits with 2, and says where the slip is and how to mend it.
+The server exits with 2, and says which entries are at fault and what to do.
 
 - **Three or more closed rings in turn,** as GeoJSON lists them, in a permit or a patch. The lines
-  from each ring to the next would take in or cut out the ground between them. A closed ring is three
-  or more different points, and then the first again. The outline is read as a loop, and a point
-  that's repeated at once counts as one. Two rings load. For more, come back out of each hole or
-  island the same way before going to the next. An outline that lists only some of its rings in turn
-  may go unnoticed.
+  from each ring to the next would take in or cut out the ground between them. A closed ring is
+  three or more different points, and then the first again. The outline is read as a loop, and a
+  point that's repeated at once counts as one. Two rings load. For more, come back out of each hole
+  or island the same way before going to the next. An outline that lists only some of its rings in
+  turn may go unnoticed.
 - **Eastings, or northings, that span over 2,000 km.** Every point of every outline and course
   counts, and buffers don't. It usually means swapped coordinates or a stray point, so the message
   names a feature at each extreme. A misplaced feature goes unnoticed within the 2,000 km.
@@ -147,9 +147,10 @@ A typical map of a million points loads in under a second. A `check` takes about
 meanwhile, and a request that takes over 10 s gets no reply. Some maps take longer:
 
 - A `check` inside a strip needs a search, which grows with the buffer and the course's points. With
-  a point every meter and a 100 m buffer, it takes up to about 15 ms, also where two arms of the strip
-  just meet. Between such arms it takes about 0.1 s with a 600 m buffer, and 0.5 s with 2 km or with a
-  point every 10 cm. It takes several seconds with a 10 km buffer, or a point every centimeter.
+  a point every meter and a 100 m buffer, it takes up to about 15 ms, also where two arms of the
+  strip just meet. Between such arms it takes about 0.1 s with a 600 m buffer, and 0.5 s with 2 km
+  or with a point every 10 cm. It takes several seconds with a 10 km buffer, or a point every
+  centimeter.
 - An outline loads in quadratic time if many of its edges span the same eastings. A zigzag of 40,000
   corners takes 3 s.
 - A `check` goes through all the permits again for each renewal in its period. A century of one-day
@@ -204,7 +205,7 @@ Of `assess` (`assess` in src/assessment.stet, and src/proofs/spots.stet):
   named, unless one of them refuses the stump as off the map.
 - If `check` is certain and the radius is at most 100 m, `assess` gives the same verdict.
 
-Of reading and replying (src/protocol.stet, src/map_file.stet and src/main.stet):
+Of reading and replying (src/protocol.stet, src/map_file.stet, src/slips.stet and src/main.stet):
 
 - A request that's well formed and within the limits gets the answer for exactly that stump, under
   its own tag and in the form above. `assess` gives the off_map error instead, exactly when `check`
@@ -212,7 +213,9 @@ Of reading and replying (src/protocol.stet, src/map_file.stet and src/main.stet)
 - Any other datagram whose first word is `check` or `assess` gets the error for its first fault,
   unless it's dropped for being over 512 bytes. The rest get no reply.
 - A map that's accepted has exactly the features that its JSON lists, in order, with nothing
-  rounded or skipped. A map is accepted if the JSON library can read it in the form above, and it
+  rounded or skipped. That a number in quotes is read rightly is only tested.
+- No two points of a map that's accepted differ by over 2,000 km in easting or in northing.
+- A map within that span is accepted if the JSON library can read it in the form above, and it
   passes the checks below. Those checks are only tested.
 - Each answer comes from the file that `--map` names, as it was when the server started.
 - A datagram that's handled gets its reply once, addressed to its sender, and nothing else is sent.
@@ -223,9 +226,10 @@ leaves out two counters, which are checked at run time.
 ### Checked at run time
 
 - As the map loads, each name, number and date is checked, and each outline is checked for doubt
-  about its inside. It's proved that no outline skips that check, but not that the check is right.
+  about its inside, rings in turn and edges that run along each other. It's proved that no outline
+  skips that check, but not that the check is right.
 - Two counters and two lookups in that check would panic if it had a bug, and the server wouldn't
-  start.
+  start. So would the search for the features to name in a map that spans too far.
 - `assess` would panic, and send no reply, if no feature were by its spot. It's proved that one is.
 
 ### Only tested
@@ -235,10 +239,18 @@ leaves out two counters, which are checked at run time.
   that with a flood fill of the outline's drawing, which counts no turns. It also compares which
   outlines are refused. It tries those of up to six corners on a grid of nine points, with edges
   along the grid or its diagonals, and random larger ones with holes, islands and spurs.
-- That an outline is accepted or refused alike when it's reversed.
+- That rings in turn and edges that run along each other are refused. src/inside.tests compares both
+  with plain versions, and checks that each edge of an accepted outline has the inside on just one
+  side. src/slips.tests checks that random rings, if they load, permit just the ground that they
+  enclose.
+- That an outline is accepted or refused alike when it's reversed, or begun at another point.
 - The map's limits on names and numbers, and so that a name can't break a reply's line.
+- That a number in quotes is read as it is without them, and which entry or features a refusal
+  names.
 - The spelling of the words for verdicts, reasons, positions and features, and the errors' messages.
-- That an `assess` on a million-point map takes under a second (test/serve.py).
+- That an `assess` on a million-point map takes under a second (test/serve.py), and so does a
+  `check` where two arms of a strip just meet, with a 600 m buffer and a point every meter
+  (test/seams.py).
 - The network: that a datagram's bytes reach the parser whole, that one over 512 bytes is dropped,
   and that each one is handled. src/main.tests runs the server on a simulated network, and
   test/serve.py runs the built one on a large map.
