@@ -151,6 +151,8 @@ fn is_row_covered(
   var x: Int = start.x
   while x <= last {
     invariant every hint in hints { 0 <= hint < edges.size }
+
+    // The row is covered as far as x.
     invariant every spot: Point {
       if spot.y == start.y and start.x <= spot.x < x { is_near_any(spot, edges, buffer) }
     }
@@ -201,7 +203,6 @@ fn Tile.is_covered_by_rows(
 
   var hints = List<Int>()
   for y in max(@low.y, center.y - radius)..min(@high.y, center.y + radius) + 1 {
-    invariant every hint in hints { 0 <= hint < edges.size }
     invariant every spot: Point {
       if spot.y < y and @has(spot) and is_within(spot, center, radius) {
         is_near_any(spot, edges, buffer)

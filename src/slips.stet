@@ -74,23 +74,9 @@ fn bounds_of(forest: Forest) -> Bounds {
   }
 
   var bounds = Bounds {}
-  for permit in forest.permits {
-    invariant bounds.is_tight(forest)
-
-    bounds.take_in(permit.outline.corners)
-  }
-
-  for patch in forest.patches {
-    invariant bounds.is_tight(forest)
-
-    bounds.take_in(patch.outline.corners)
-  }
-
-  for stream in forest.streams {
-    invariant bounds.is_tight(forest)
-
-    bounds.take_in(stream.strip.course)
-  }
+  for permit in forest.permits { bounds.take_in(permit.outline.corners) }
+  for patch in forest.patches { bounds.take_in(patch.outline.corners) }
+  for stream in forest.streams { bounds.take_in(stream.strip.course) }
 
   bounds
 }

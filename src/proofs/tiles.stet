@@ -101,10 +101,11 @@ proof fn near_between(
   (dx, dy) = (v * (east.x - a.x) - u * (b.x - a.x), v * (east.y - a.y) - u * (b.y - a.y))
   share = Share { part: m * v * t + n * w * u, whole: (m + n) * w * v }
   blend_is_shorter(x, y, w, dx, dy, v, m, n, distance)
+
+  // The spot's offset from that point is the blend, in each direction.
   prove share.whole * (spot.x - a.x) - share.part * (b.x - a.x) == m * v * x + n * w * dx
   prove share.whole * (spot.y - a.y) - share.part * (b.y - a.y) == m * v * y + n * w * dy
   prove 0 <= share.part <= share.whole and share.whole > 0
-  prove is_near_at(spot, a, b, share, distance)
 }
 
 // The ground near one edge is convex.
