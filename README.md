@@ -26,7 +26,8 @@ with 2 if an option or the map is bad. Restart it to take up a changed map.
 
 ## The protocol
 
-A request is one datagram of at most 512 bytes. If no reply comes, send it again.
+A request is one datagram of at most 512 bytes. A longer one gets no reply, and nor does one whose
+first word isn't `check` or `assess`. If the reply to a good request doesn't come, send it again.
 
     check TAG EASTING NORTHING RADIUS FIRST_DAY LAST_DAY
     assess TAG EASTING NORTHING RADIUS FIRST_DAY LAST_DAY
@@ -38,9 +39,10 @@ position would settle it. If `check` is certain, `assess` gives the same verdict
 
 - The tag is 1 to 64 printable ASCII characters. It comes back in the reply, so give each request
   its own, and a late reply can't be taken for another stump's.
-- Positions and lengths are in meters, on the map's grid, and no finer than a centimeter.
-  Coordinates run from -10,000,000 to 10,000,000, and a radius from 0 to 10,000,000, or to 100 for
-  `assess`.
+- Positions and lengths are in meters, on the map's grid. The server converts nothing, and it
+  refuses a number that's finer than a centimeter instead of rounding it.
+- Coordinates run from -10,000,000 to 10,000,000, and ground beyond that is *off the grid*. A radius
+  runs from 0 to 10,000,000, or to 100 for `assess`.
 - Days are YYYY-MM-DD, and both belong to the period.
 
 The reply is one line. A name or a message runs to the end of it. Either request may be refused:
@@ -49,7 +51,7 @@ The reply is one line. A name or a message runs to the end of it. Either request
 
 An error's reason is bad_fields, bad_tag, bad_position, bad_radius, bad_date or backward_period.
 `assess` also refuses a stump that's [off the map](#off-the-map), with off_map, if the request has no
-other fault.
+other fault. The tag in an error is `?` if the request's was missing or bad.
 
 ### The reply to check
 
@@ -61,14 +63,16 @@ other fault.
 | prohibited | protected | A patch or a stream's strip holds the whole circle | That one |
 | prohibited | wrong_dates | The circle reaches permits, but none was in force during the period | One of those |
 | prohibited | no_permit | The circle reaches no permit | The nearest that was in force, or else the nearest |
-| uncertain | near_edge | The circle touches or crosses an edge that matters | That one |
+| uncertain | near_edge | The circle touches or crosses an edge that matters, even if its radius is 0 | That one |
 | uncertain | partial_dates | The circle reaches a permit on some days, and none on others | The permit |
 | uncertain | off_map | The position is over 100 km from every feature. This takes the place of no_permit and wrong_dates | The nearest of any kind, in force or not |
 
 The side and the distance are those of the reported position. For a stream, they're measured from
 the edge of its strip.
 
-`check` doesn't merge features, so a circle that lies across two adjoining permits is uncertain.
+`check` doesn't merge features on any one day. A circle is uncertain if it lies across two adjoining
+permits, or is barred only by patches, strips and unpermitted ground taken together. Over time
+permits do join, so a permit and its renewal cover a period.
 
 ### The reply to assess
 
@@ -118,8 +122,9 @@ numbers have the same limits as in a request. A number may be in quotes.
 | `patches` | `name` and `outline` |
 | `streams` | `name`, a `course` of two or more points, and the `buffer` that's barred on each side |
 
-For a hole, an outline goes in to it, around it the opposite way, and back out through the same
-points. That way in isn't an edge. A map is refused if an outline leaves any doubt about its inside
+An outline may run either way. For a hole, it goes in to the hole, around it the opposite way, and
+back out through the same points. An island is the same, but runs the same way as the rest. The way
+there and back isn't an edge. A map is refused if an outline leaves any doubt about its inside
 (NOTES.md has the cases).
 
 ### Slips that are refused
@@ -128,10 +133,10 @@ The server exits with 2, and says which entries are at fault and what to do.
 
 - **Three or more closed rings in turn,** as GeoJSON lists them, in a permit or a patch. The lines
   from each ring to the next would take in or cut out the ground between them. A closed ring is
-  three or more different points, and then the first again. The outline is read as a loop, and a
-  point that's repeated at once counts as one. Two rings load. For more, come back out of each hole
-  or island the same way before going to the next. An outline that lists only some of its rings in
-  turn may go unnoticed.
+  three or more different points, and then the first again. Rings in turn do load if every line
+  from one to the next is traced out and back, as it always is with two rings. So come back out of
+  each hole or island the same way before going to the next. An outline that lists only some of its
+  rings in turn may go unnoticed.
 - **Eastings, or northings, that span over 2,000 km.** Every point of every outline and course
   counts, and buffers don't. It usually means swapped coordinates or a stray point, so the message
   names a feature at each extreme. A misplaced feature goes unnoticed within the 2,000 km.

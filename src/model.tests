@@ -87,7 +87,7 @@ test "a certain verdict is true of every spot and day" (world: World, days: Days
   }
 }
 
-// With several features in the circle, it may be uncertain where the model isn't (NOTES.md).
+// With several features in the circle, it may be uncertain where the model isn't (README.md).
 test "one plot's verdict is uncertain only if there's a doubt" (
   plot: Plot,
   terms: List<Days>,

@@ -176,7 +176,7 @@ pub proof fn assess_agrees_with_check(forest: Forest, stump: Stump) {
   certain_assessments_are_true(forest, stump, Spot.at(stump.center), stump.period.first)
 }
 
-// Rules 9 and 10. `protocol.reply_to` claims that it refuses to assess a stump that's this far out.
+// Rule 9. `protocol.reply_to` claims that it refuses to assess a stump that's this far out.
 pub proof fn refusal_agrees_with_check(forest: Forest, stump: Stump) {
   require stump.radius <= max_radius
   claim verdict.is_beyond(forest, stump.center, 10_000_000)

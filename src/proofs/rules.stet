@@ -158,7 +158,7 @@ spec fn is_mapped(forest: Forest, spot: Point) -> Bool {
     or (any stream in forest.streams { stream.strip.has(spot) })
 }
 
-// The harm that rule 10 prevents: off_map never lets off a stump with mapped ground within 100 km.
+// The other half of rule 9: off_map never lets off a stump with mapped ground within 100 km.
 pub proof fn mapped_ground_gets_a_verdict(forest: Forest, stump: Stump, spot: Point) {
   require geometry.is_within(spot, stump.center, 10_000_000), is_mapped(forest, spot)
   claim judge(forest, stump).reason is not :off_map
