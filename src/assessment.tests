@@ -1,23 +1,21 @@
 import time { DayNumber }
 import ./forest { Patch, Stream }
-import ./geometry { Coordinate, Outline, Strip }
+import ./geometry { Coordinate, Outline }
+import ./shapes { box, origin }
 
 // The ground between two eastings, farther north and south than an assessment looks.
-fn between(west: Coordinate, east: Coordinate) -> Outline {
-  pairs = [(west, -20_000), (east, -20_000), (east, 20_000), (west, 20_000)]
-  Outline(pairs.map(((x, y)) => Point { x, y }))
-}
+fn between(west: Coordinate, east: Coordinate) -> Outline { box(west, -20_000, east, 20_000) }
 
 fn permit(name: Str, first: DayNumber, last: DayNumber, east: Coordinate) -> Permit {
-  Permit { name, period: Period { first, last }, outline: between(-20_000, east) }
+  shapes.permit(name, first, last, between(-20_000, east))
 }
 
 fn stream(name: Str, x: Coordinate, buffer: Length) -> Stream {
-  Stream { name, strip: Strip { course: [Point { x, y: -999 }, Point { x, y: 999 }], buffer } }
+  shapes.stream(name, [(x, -999), (x, 999)], buffer)
 }
 
 fn stump(radius: Length) -> Stump {
-  Stump { center: Point { x: 0, y: 0 }, radius, period: Period { first: 1, last: 9 } }
+  Stump { center: origin, radius, period: Period { first: 1, last: 9 } }
 }
 
 fn run(first: DayNumber, last: DayNumber, verdict: Verdict) -> Run {

@@ -1,29 +1,23 @@
 // Whole replies, on a map of two adjoining blocks with a nest and a stream.
 import time { Date }
-import ./forest { Forest, Patch, Period, Permit, Stream }
-import ./geometry { Coordinate, Outline, Point, Strip }
+import ./forest { Forest, Patch, Permit }
+import ./geometry { Coordinate, Outline, Point }
 import ./protocol
-
-// In centimeters.
-fn box(west: Coordinate, south: Coordinate, east: Coordinate, north: Coordinate) -> Outline {
-  pairs = [(west, south), (east, south), (east, north), (west, north)]
-  Outline(pairs.map(((x, y)) => Point { x, y }))
-}
+import ./shapes { box, stream }
 
 fn permit(name: Str, outline: Outline, first_day: Str, last_day: Str) -> Permit {
   days = [first_day, last_day].map(day => (Date.parse(day) else panic("a date")).day_number())
-  Permit { name, outline, period: Period { first: days[0], last: days[1] } }
+  shapes.permit(name, days[0], days[1], outline)
 }
 
 fn blocks(east_begins: Coordinate = 400_00) -> Forest {
-  course = [Point { x: -100_00, y: 100_00 }, Point { x: 900_00, y: 100_00 }]
   Forest {
     permits: [
       permit("West", box(0, 0, 400_00, 400_00), "2026-01-01", "2026-12-31"),
       permit("East", box(east_begins, 0, 800_00, 400_00), "2026-03-01", "2026-06-30"),
     ],
     patches: [Patch { name: "Nest", outline: box(100_00, 130_00, 160_00, 190_00) }],
-    streams: [Stream { name: "Alder", strip: Strip { course, buffer: 30_00 } }],
+    streams: [stream("Alder", [(-100_00, 100_00), (900_00, 100_00)], 30_00)],
   }
 }
 

@@ -1,11 +1,4 @@
-import ./geometry { Coordinate }
-
-type Small = Int where -20 <= it <= 20
-type Corners = List<(Small, Small)> where 3 <= it.size <= 8
-
-fn points(pairs: [(Coordinate, Coordinate)]) -> List<Point> {
-  pairs.map(((x, y)) => Point { x, y })
-}
+import ./shapes { SmallPairs, pairs_in, points, polygon, small_points }
 
 fn has_crossing(corners: [Point]) -> Bool {
   var edges = edges_of(corners)
@@ -16,13 +9,13 @@ test "an outline may touch itself, but not cross" {
   expect has_crossing(points([(0, 0), (9, 0), (0, 9), (9, 9)]))
 
   around_hole = [(0, 0), (90, 0), (90, 90), (0, 90), (0, 0), (30, 30), (30, 60), (60, 30), (30, 30)]
-  outline = Outline(around_hole.map(((x, y)) => Point { x, y }))
+  outline = polygon(around_hole)
   expect not has_crossing(outline.corners)
   expect outline.depth(Point { x: 35, y: 35 }) == -5
 }
 
-test "the sweep finds a crossing if trying every pair of edges does" (pairs: Corners) {
-  corners = pairs.map(((x, y)) => Point { x, y })
+test "the sweep finds a crossing if trying every pair of edges does" (pairs: SmallPairs) {
+  corners = small_points(pairs)
   edges = List.filled_by(corners.size, i => Edge {
     from: corners[i],
     to: corners[(i + 1) % corners.size],
@@ -34,11 +27,7 @@ test "the sweep finds a crossing if trying every pair of edges does" (pairs: Cor
 
 // Takes points such as "0,0 9,0 0,9", and expects the same result when they're reversed.
 fn fault_of(drawn: Str) -> Fault? {
-  corners = drawn.words().map(word => {
-    numbers = word.split(',').filter_map(number => number.to_int())
-    Point { x: numbers[0], y: numbers[1] }
-  })
-
+  corners = points(pairs_in(drawn))
   expect fault_in(Outline(corners.reversed())) == fault_in(Outline(corners))
   fault_in(Outline(corners))
 }

@@ -1,14 +1,10 @@
 import math { pi }
 import random
-
-fn points(pairs: [(Coordinate, Coordinate)]) -> List<Point> {
-  pairs.map(((x, y)) => Point { x, y })
-}
+import ./shapes { Small, SmallPairs, points, polygon, small_points }
 
 // A square with a notch cut down into its top.
 fn depth_in_notched(x: Coordinate, y: Coordinate) -> Int {
-  corners = points([(0, 0), (100, 0), (100, 100), (50, 50), (0, 100)])
-  Outline(corners).depth(Point { x, y })
+  polygon([(0, 0), (100, 0), (100, 100), (50, 50), (0, 100)]).depth(Point { x, y })
 }
 
 test depth_in_notched {
@@ -49,16 +45,13 @@ test "a strip that covers the whole grid is as deep as the largest radius" {
 
 test "a point that's a hair from an edge is still on its own side" {
   far = max_coordinate
-  outline = Outline(points([(-far, -far), (far, far - 1), (-far, far)]))
+  outline = polygon([(-far, -far), (far, far - 1), (-far, far)])
   expect outline.depth(Point { x: 1 - far, y: 1 - far }) == 1
   expect outline.depth(Point { x: far - 1, y: far - 2 }) == -1
   expect outline.depth(Point { x: far, y: -far }) == -1_414_213_563
 }
 
 // The plain versions use floats and angles, so they share no method with the code.
-type Small = Int where -20 <= it <= 20
-type Corners = List<(Small, Small)> where 3 <= it.size <= 8
-
 fn plain_distance(p: Point, a: Point, b: Point) -> F64 {
   (x, y, dx, dy) = (F64(p.x - a.x), F64(p.y - a.y), F64(b.x - a.x), F64(b.y - a.y))
   share = if a == b { 0.0 } else { ((x * dx + y * dy) / (dx * dx + dy * dy)).clamp(0.0, 1.0) }
@@ -70,8 +63,8 @@ fn plain_angle(p: Point, a: Point, b: Point) -> F64 {
   if turn > pi { turn - 2.0 * pi } else if turn < -pi { turn + 2.0 * pi } else { turn }
 }
 
-test "depths agree with plain versions" (pairs: Corners, x: Small, y: Small) {
-  corners = pairs.map(((east, north)) => Point { x: east, y: north })
+test "depths agree with plain versions" (pairs: SmallPairs, x: Small, y: Small) {
+  corners = small_points(pairs)
   p = Point { x, y }
   lines = List.filled_by(corners.size, i => (corners[i], corners[(i + 1) % corners.size]))
   var unpaired = List<(Point, Point)>()
@@ -91,20 +84,16 @@ test "depths agree with plain versions" (pairs: Corners, x: Small, y: Small) {
 }
 
 test "it makes no difference which way leads to a hole or an island" (
-  one: Corners,
-  other: Corners,
+  one: SmallPairs,
+  other: SmallPairs,
   way: List<(Small, Small)>,
   x: Small,
   y: Small,
 ) {
   direct = one + [one[0]] + other + [other[0]]
   winding = one + [one[0]] + way + other + [other[0]] + way.reversed()
-  depths = [direct, winding].map(pairs => {
-    corners = pairs.map(((east, north)) => Point { x: east, y: north })
-    Outline(corners).depth(Point { x, y })
-  })
-
-  expect depths[0] == depths[1]
+  p = Point { x, y }
+  expect Outline(small_points(direct)).depth(p) == Outline(small_points(winding)).depth(p)
 }
 
 fn plain_distance_to_course(p: Point, course: [Point]) -> F64 {
@@ -131,12 +120,12 @@ fn plain_way_out(p: Point, strip: Strip, extent: Int = 40) -> F64 {
 type Buffer = Int where 0 <= it <= 19
 
 test "a strip's depth is the distance to its edge" (
-  pairs: Corners,
+  pairs: SmallPairs,
   x: Small,
   y: Small,
   buffer: Buffer,
 ) {
-  strip = Strip { course: pairs.map(((east, north)) => Point { x: east, y: north }), buffer }
+  strip = Strip { course: small_points(pairs), buffer }
   p = Point { x, y }
   way_in = plain_distance_to_course(p, strip.course) - F64(buffer)
   expect F64(strip.depth(p)) == if way_in > 0.0 { -way_in } else { plain_way_out(p, strip) }
@@ -185,19 +174,19 @@ fn spots_of(tile: Tile) -> List<Point> {
 }
 
 test "an outline's pieces have its spots, and none for a retraced line" (
-  one: Corners,
-  other: Corners,
+  one: SmallPairs,
+  other: SmallPairs,
   x: Small,
   y: Small,
 ) {
   pairs = one + [one[0]] + other + [other[0]]
-  outline = Outline(pairs.map(((east, north)) => Point { x: east, y: north }))
+  outline = Outline(small_points(pairs))
   tile = Tile.around(Point { x, y }, 9)
   expect_spots(outline.piece(tile), Set.of(spots_of(tile).filter(spot => outline.depth(spot) >= 0)))
 }
 
-test "a strip's pieces have its spots" (pairs: Corners, x: Small, y: Small, buffer: Buffer) {
-  course = pairs.map(((east, north)) => Point { x: east, y: north })
+test "a strip's pieces have its spots" (pairs: SmallPairs, x: Small, y: Small, buffer: Buffer) {
+  course = small_points(pairs)
   tile = Tile.around(Point { x, y }, 9)
   spots = spots_of(tile).filter(spot => plain_distance_to_course(spot, course) <= F64(buffer))
   expect_spots(Strip { course, buffer }.piece(tile), Set.of(spots))
@@ -205,7 +194,7 @@ test "a strip's pieces have its spots" (pairs: Corners, x: Small, y: Small, buff
 
 test "a tile that no border reaches is full or blank" {
   // The line from 0,0 to 30,30 is retraced.
-  outline = Outline(points([(0, 0), (100, 0), (0, 100), (0, 0), (30, 30)]))
+  outline = polygon([(0, 0), (100, 0), (0, 100), (0, 0), (30, 30)])
   expect outline.piece(Tile.around(Point { x: 25, y: 25 }, 24)).is_full()
   expect outline.piece(Tile.around(Point { x: 75, y: 75 }, 24)).is_blank()
   strip = Strip { course: points([(0, 0), (100, 0)]), buffer: 20 }

@@ -1,21 +1,15 @@
 import ./geometry { Outline }
+import ./shapes { box, origin, polygon }
 
-type Pairs = List<(Coordinate, Coordinate)>
-
-fn view_from(center: Point, permits: [Pairs], patches: [Pairs] = []) -> View {
+fn view_from(center: Point, permits: [Outline], patches: [Outline] = []) -> View {
   tile = Tile.around(center, 50)
   Ground { tile, permits: pieces(permits, tile), protected: pieces(patches, tile) }.view(center, 50)
 }
 
-fn pieces(outlines: [Pairs], tile: Tile) -> List<Piece> {
-  outlines.map(pairs => Outline(pairs.map(((x, y)) => Point { x, y })).piece(tile))
+fn pieces(outlines: [Outline], tile: Tile) -> List<Piece> {
+  outlines.map(outline => outline.piece(tile))
 }
 
-fn box(west: Coordinate, south: Coordinate, east: Coordinate, north: Coordinate) -> Pairs {
-  [(west, south), (east, south), (east, north), (west, north)]
-}
-
-const origin = Point { x: 0, y: 0 }
 const all_allowed = View { is_allowed: true, nearest_unlike: none }
 
 test "permits join unless the gap between them holds a spot" {
@@ -25,11 +19,12 @@ test "permits join unless the gap between them holds a spot" {
 }
 
 test "permits join along a slanted line, but not around a single spot" {
-  above: Pairs = [(-300, -200), (300, 200), (-300, 200)]
-  expect view_from(origin, [above, [(-300, -200), (300, 200), (300, -200)]]) == all_allowed
-  notched: Pairs = [(-300, -200), (30, 20), (32, 20), (32, 21), (33, 22), (300, 200), (300, -200)]
+  above = polygon([(-300, -200), (300, 200), (-300, 200)])
+  below = polygon([(-300, -200), (300, 200), (300, -200)])
+  expect view_from(origin, [above, below]) == all_allowed
+  notched = polygon([(-300, -200), (30, 20), (32, 20), (32, 21), (33, 22), (300, 200), (300, -200)])
   expect view_from(origin, [above, notched]) == all_allowed
-  deeper: Pairs = [(-300, -200), (30, 20), (33, 20), (33, 22), (300, 200), (300, -200)]
+  deeper = polygon([(-300, -200), (30, 20), (33, 20), (33, 22), (300, 200), (300, -200)])
   expect view_from(origin, [above, deeper]).nearest_unlike == Spot { x: 32, y: 21 }
 }
 

@@ -1,4 +1,5 @@
 import random { Rng }
+import ./shapes { permit, polygon, stream }
 
 const sample = """
   \{"permits": [\{"name": "Björk 7", "first_day": "1970-01-02", "last_day": "1970-01-03",
@@ -14,25 +15,21 @@ fn complaint(before: Str, after: Str) -> Text {
 }
 
 test "a map is read exactly" {
-  corners = [Point { x: 0, y: 0 }, Point { x: 1025, y: 0 }, Point { x: 0, y: -100_000_000 }]
-  expect parse(sample).permits
-    == [Permit { name: "Björk 7", period: Period { first: 1, last: 2 }, outline: Outline(corners) }]
+  outline = polygon([(0, 0), (1025, 0), (0, -100_000_000)])
+  expect parse(sample).permits == [permit("Björk 7", 1, 2, outline)]
 }
 
 test "patches and streams are read exactly" {
-  corners = [Point { x: 100, y: 100 }, Point { x: 200, y: 100 }, Point { x: 100, y: 200 }]
-  expect parse(sample).patches == [Patch { name: "nest", outline: Outline(corners) }]
-
-  course = [Point { x: 300, y: 400 }, Point { x: 500, y: 600 }]
-  expect parse(sample).streams == [Stream { name: "creek", strip: Strip { course, buffer: 750 } }]
+  outline = polygon([(100, 100), (200, 100), (100, 200)])
+  expect parse(sample).patches == [Patch { name: "nest", outline }]
+  expect parse(sample).streams == [stream("creek", [(300, 400), (500, 600)], 750)]
 }
 
 test "a map may lie at the limits of the coordinates" {
-  stream = `{"name": "creek", "buffer": 10000000, "course": [[1e7, -1e7], [8e6, -8e6]]}`
+  entry = `{"name": "creek", "buffer": 10000000, "course": [[1e7, -1e7], [8e6, -8e6]]}`
   far = geometry.max_coordinate
-  course = [Point { x: far, y: -far }, Point { x: 800_000_000, y: -800_000_000 }]
-  expect parse("\{\"permits\": [], \"patches\": [], \"streams\": [{stream}]}").streams
-    == [Stream { name: "creek", strip: Strip { course, buffer: far } }]
+  expect parse("\{\"permits\": [], \"patches\": [], \"streams\": [{entry}]}").streams
+    == [stream("creek", [(far, -far), (800_000_000, -800_000_000)], far)]
 }
 
 test "a number may be spelled in any exact way, and is never rounded or guessed" {
@@ -142,12 +139,12 @@ test "an unknown field is refused" {
 // Each of these was once accepted, and let a stump at 50 50 be called permitted.
 test "an outline that leaves a doubt about its inside is refused" {
   square = "[0, 0], [100, 0], [100, 100], [0, 100], [0, 0]"
-  permit = "[0, 0], [10.25, 0], [0, -1000000]"
+  triangle = "[0, 0], [10.25, 0], [0, -1000000]"
   hole_same_way = "{square}, [40, 40], [60, 40], [60, 60], [40, 60], [40, 40]"
-  expect complaint(permit, hole_same_way).contains("permits[0].outline")
+  expect complaint(triangle, hole_same_way).contains("permits[0].outline")
 
   hole_other_way = "{square}, [40, 40], [40, 60], [60, 60], [60, 40], [40, 40]"
-  expect complaint(permit, hole_other_way) == "accepted"
+  expect complaint(triangle, hole_other_way) == "accepted"
 
   once_each_way = "{square}, [0, 100], [100, 100], [100, 0]"
   expect complaint("[1, 1], [2, 1], [1, 2]", once_each_way).contains("patches[0].outline")

@@ -1,7 +1,8 @@
 // Compares the verdicts with a model that tries every spot in the circle on every day. Its shapes
 // are boxes and straight streams, so it needs none of the code's geometry.
-import ./forest { Forest, Patch, Period, Permit, Stream }
-import ./geometry { Length, Outline, Point, Strip }
+import ./forest { Forest, Patch, Period, Permit }
+import ./geometry { Length, Outline }
+import ./shapes { box, origin }
 import ./verdict { Stump, Verdict, judge }
 
 type Place = Int where -12 <= it <= 12
@@ -48,9 +49,7 @@ fn World.truth(self, radius: Int, days: Days) -> Verdict {
 }
 
 fn Plot.outline(self) -> Outline {
-  signs = [(-1, -1), (1, -1), (1, 1), (-1, 1)]
-  corners = signs.map(((x, y)) => Point { x: @x + x * @half_width, y: @y + y * @half_height })
-  Outline(corners)
+  box(@x - @half_width, @y - @half_height, @x + @half_width, @y + @half_height)
 }
 
 fn Days.period(self) -> Period { Period { first: min(@one, @other), last: max(@one, @other) } }
@@ -66,15 +65,14 @@ fn World.forest(self) -> Forest {
   }
 
   if @creek is some(creek) {
-    course = [Point { x: creek.x, y: -99 }, Point { x: creek.x, y: 99 }]
-    forest.streams.push(Stream { name: "creek", strip: Strip { course, buffer: creek.buffer } })
+    forest.streams.push(shapes.stream("creek", [(creek.x, -99), (creek.x, 99)], creek.buffer))
   }
 
   forest
 }
 
 fn stump(radius: Length, days: Days) -> Stump {
-  Stump { center: Point { x: 0, y: 0 }, radius, period: days.period() }
+  Stump { center: origin, radius, period: days.period() }
 }
 
 test "a certain verdict is true of every spot and day" (world: World, days: Days) {

@@ -2,17 +2,7 @@
 import random { Rng }
 import ./map_file
 import ./protocol
-
-// In meters.
-type Corners = List<(Int, Int)>
-
-// Takes points such as "0,0 9,0 0,9".
-fn corners(drawn: Str) -> Corners {
-  drawn.words().map(word => {
-    numbers = word.split(',').filter_map(number => number.to_int())
-    (numbers[0], numbers[1])
-  })
-}
+import ./shapes { Pairs, pairs_in }
 
 fn json_points(points: [(Int, Int)]) -> Text {
   "[{points.map(((x, y)) => "[{x}, {y}]").join(", ")}]"
@@ -42,7 +32,7 @@ fn check(map: Str, circle: Str) -> Text {
 
 // Tries it as a map's second permit and second patch, in both directions and from each point.
 fn expect_refused(outline: [(Int, Int)], advice: Str) {
-  good = corners("0,0 9,0 0,9")
+  good = pairs_in("0,0 9,0 0,9")
   for start in 0..outline.size {
     turned = outline[start..] + outline[..start]
     for listed in [turned, turned.reversed(), turned + [turned[0]]] {
@@ -67,17 +57,17 @@ test "three rings that are listed in turn are refused" {
   )
 
   advice = "come back out of each hole or island the same way before going to the next"
-  expect_refused(corners(drawn), advice)
+  expect_refused(pairs_in(drawn), advice)
 }
 
 test "two rings load, and so do more if the outline comes back out of each" {
   drawn = each("{block} {first_hole}", "{block} {first_hole} 0,0 {second_hole}")
-  expect check(map_of(permit(corners(drawn))), "150 150 8")
+  expect check(map_of(permit(pairs_in(drawn))), "150 150 8")
     == "permitted t reason=clear feature=permit side=inside distance=150.00 name=P\n"
 }
 
 // Small triangles in a row from west to east. Their first points can all be seen from 0,0.
-fn random_row(edit rng: Rng, count: Int) -> List<Corners> {
+fn random_row(edit rng: Rng, count: Int) -> List<Pairs> {
   List.filled_by(count, i => {
     (x, y) = (100 * (i + 1), 2000 + rng.below(100))
     [(x, y), (x + 5, y + 20), (x - 5, y + 20)]
@@ -94,9 +84,9 @@ test "a map that loads permits just the ground that its rings enclose" (seed: In
   var rng = random.new(seed)
   row = random_row(edit rng, 1 + rng.below(5))
   rings = if rng.below(2) == 0 {
-    [corners("0,0 700,0 700,2200 0,2200")] + row.map(hole => hole[..1] + hole[1..].reversed())
+    [pairs_in("0,0 700,0 700,2200 0,2200")] + row.map(hole => hole[..1] + hole[1..].reversed())
   } else {
-    [corners("0,0 -50,0 0,-50")] + row
+    [pairs_in("0,0 -50,0 0,-50")] + row
   }
 
   comes_back = rng.below(2) == 0
@@ -152,7 +142,7 @@ test "a stream with a stray point is refused by name" {
 
 fn block_and_stream(course: Str) -> Text {
   stream = "\{\"name\": \"S\", \"buffer\": 30, \"course\": {course}}"
-  map_of(permit(corners("0,0 400,0 400,400 0,400")), streams: stream)
+  map_of(permit(pairs_in("0,0 400,0 400,400 0,400")), streams: stream)
 }
 
 test "a map may span 2,000 km, not counting buffers" {
@@ -185,9 +175,9 @@ test "the refusal names the feature at each extreme, whatever its kind" {
   }
 
   lists = Kind.all.map(kind => {
-    var entries: List<Text> = [entry(kind, "Middle", corners("0,0 9,0 0,9"))]
-    if kind == low { entries.push(entry(kind, "Low", corners(lowest))) }
-    if kind == high { entries.push(entry(kind, "Höjd 2", corners(highest))) }
+    var entries: List<Text> = [entry(kind, "Middle", pairs_in("0,0 9,0 0,9"))]
+    if kind == low { entries.push(entry(kind, "Low", pairs_in(lowest))) }
+    if kind == high { entries.push(entry(kind, "Höjd 2", pairs_in(highest))) }
     entries.join(", ")
   })
 
@@ -200,12 +190,12 @@ test "a way back through different points is refused" {
   drawn =
     each("0,0 100,0 150,0 200,0 300,0 300,100 200,100 200,0 100,0 100,100 0,100", "0,0 9,0 7,0 7,7")
 
-  expect_refused(corners(drawn), "list the same points both ways")
+  expect_refused(pairs_in(drawn), "list the same points both ways")
 }
 
 test "a way back through the same points is no edge" {
   drawn = "0,0 100,0 150,0 200,0 300,0 300,100 200,100 200,0 150,0 100,0 100,100 0,100"
-  expect check(map_of(permit(corners(drawn))), "150 3 5")
+  expect check(map_of(permit(pairs_in(drawn))), "150 3 5")
     == "prohibited t reason=no_permit feature=permit side=outside distance=50.00 name=P\n"
 }
 

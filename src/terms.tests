@@ -1,16 +1,15 @@
 import ./forest { Permit, all_time }
-import ./geometry { Coordinate, Outline }
+import ./geometry { Coordinate }
+import ./shapes { box, origin }
 
 // A box around the easting of 0, unless `west` is past that.
 fn permit(first: DayNumber, last: DayNumber, east: Coordinate, west: Coordinate = -99) -> Permit {
-  pairs = [(west, -99), (east, -99), (east, 99), (west, 99)]
-  outline = Outline(pairs.map(((x, y)) => Point { x, y }))
-  Permit { name: "permit", period: Period { first, last }, outline }
+  shapes.permit("permit", first, last, box(west, -99, east, 99))
 }
 
 // Each term's days, whether the center is allowed, and the easting of the nearest unlike spot.
 fn terms_of(permits: List<Permit>, period: Period) -> List<(Int, Int, Bool, Int?)> {
-  survey(Forest { permits }, Point { x: 0, y: 0 }, 50, period).map(term => {
+  survey(Forest { permits }, origin, 50, period).map(term => {
     (term.period.first, term.period.last, term.view.is_allowed, term.view.nearest_unlike?.x)
   })
 }

@@ -1,19 +1,10 @@
 import time { DayNumber }
-import ./forest { Patch, Permit, Stream }
-import ./geometry { Coordinate, Outline, Strip }
-
-fn box(west: Coordinate, south: Coordinate, east: Coordinate, north: Coordinate) -> Outline {
-  pairs = [(west, south), (east, south), (east, north), (west, north)]
-  Outline(pairs.map(((x, y)) => Point { x, y }))
-}
-
-fn permit(name: Str, first: DayNumber, last: DayNumber, take outline: Outline) -> Permit {
-  Permit { name, period: Period { first, last }, outline }
-}
+import ./forest { Patch }
+import ./geometry { Coordinate, Outline }
+import ./shapes { box, permit, stream }
 
 // "renewal" follows "first" at once, on less ground. "late" follows it after a day's gap.
 fn sample_forest() -> Forest {
-  creek = [Point { x: 1800, y: -500 }, Point { x: 1800, y: 1500 }]
   Forest {
     permits: [
       permit("first", 10, 19, box(0, 0, 1000, 1000)),
@@ -22,7 +13,7 @@ fn sample_forest() -> Forest {
       permit("neighbor", 0, 99, box(1000, 0, 2000, 1000)),
     ],
     patches: [Patch { name: "nest", outline: box(1200, 200, 1400, 400) }],
-    streams: [Stream { name: "creek", strip: Strip { course: creek, buffer: 50 } }],
+    streams: [stream("creek", [(1800, -500), (1800, 1500)], 50)],
   }
 }
 
@@ -124,10 +115,9 @@ test "of permits that begin on the same day, the map's first is named" {
 
 // The stream runs east, and comes back `gap` farther north. It's all well inside a permit.
 fn in_meander(gap: Coordinate, x: Coordinate, y: Coordinate, radius: Length) -> Text {
-  strip = Strip { course: box(0, 0, 30_000, gap).corners, buffer: 3000 }
   forest = Forest {
     permits: [permit("around", 10, 19, box(-90_000, -90_000, 90_000, 90_000))],
-    streams: [Stream { name: "creek", strip }],
+    streams: [stream("creek", [(0, 0), (30_000, 0), (30_000, gap), (0, gap)], 3000)],
   }
 
   period = Period { first: 10, last: 19 }
