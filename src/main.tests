@@ -1,16 +1,15 @@
 // These tests run the real main on a simulated network and clock.
 import tasks
 import server/scenarios { checkpoint, run_command, send_sigterm, udp_connect_to, write_bytes }
+import ./maps { sample }
 
 with scenarios
-
-const sample_map: [u8] = embed "../sample/forest.json"
 
 fn with_server(scenario: fn()) {
   scenarios.run(
     main,
     settings: ["--listen", "127.0.0.1:8090", "--map", "forest.json"],
-    files: [("forest.json", sample_map)],
+    files: [("forest.json", sample)],
     scenario,
   )
 }
@@ -86,14 +85,14 @@ test "handhelds may check and assess at once" {
 }
 
 test "it doesn't start without a map that it can read" {
-  scenarios.run(main, autostart: false, files: [("cut.json", sample_map[..100])], () => {
+  scenarios.run(main, autostart: false, files: [("cut.json", sample[..100])], () => {
     outcome = run_command("--listen 127.0.0.1:8090 --map {each("cut.json", "missing.json")}")
     expect outcome.exit_code == 2 and outcome.stdout == ""
   })
 }
 
 test "it doesn't start with a slip in the map, and says where that is" {
-  stray = sample_map.replace("[512500, 5411950]", "[512500, 5411950], [0, 0]")
+  stray = sample.replace("[512500, 5411950]", "[512500, 5411950], [0, 0]")
   scenarios.run(main, autostart: false, files: [("stray.json", stray)], () => {
     outcome = run_command("--listen 127.0.0.1:8090 --map stray.json")
     expect outcome.exit_code == 2 and outcome.stdout == ""

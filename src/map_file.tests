@@ -1,4 +1,5 @@
 import random { Rng }
+import ./maps { edited, map_of }
 import ./shapes { permit, polygon, stream }
 
 const sample = """
@@ -9,10 +10,7 @@ const sample = """
   """
 
 // Returns why the sample is refused after one edit.
-fn complaint(before: Str, after: Str) -> Text {
-  _ = parse(sample.replace(before, after)) catch e { return "{e}" }
-  "accepted"
-}
+fn complaint(before: Str, after: Str) -> Text { maps.complaint(edited(sample, before, after)) }
 
 test "a map is read exactly" {
   outline = polygon([(0, 0), (1025, 0), (0, -100_000_000)])
@@ -28,7 +26,7 @@ test "patches and streams are read exactly" {
 test "a map may lie at the limits of the coordinates" {
   entry = `{"name": "creek", "buffer": 10000000, "course": [[1e7, -1e7], [8e6, -8e6]]}`
   far = geometry.max_coordinate
-  expect parse("\{\"permits\": [], \"patches\": [], \"streams\": [{entry}]}").streams
+  expect parse(map_of(streams: entry)).streams
     == [stream("creek", [(far, -far), (800_000_000, -800_000_000)], far)]
 }
 
@@ -53,8 +51,7 @@ fn random_number(edit rng: Rng) -> Text {
 }
 
 fn parsed_with(before: Str, after: Str) -> Forest? {
-  expect sample.contains(before)
-  parse(sample.replace(before, after)) catch _ { none }
+  parse(edited(sample, before, after)) catch _ { none }
 }
 
 test "a number in quotes is read just as it is without them, anywhere in a map" (seed: Int) {

@@ -1,44 +1,18 @@
 // Slips that people make in writing a map, from the map's text to the refusal or the reply.
 import random { Rng }
-import ./map_file
-import ./protocol
+import ./maps { check, complaint, edited, map_of, patch_entry, permit_entry, sample, stream_entry }
 import ./shapes { Pairs, pairs_in }
 
-fn json_points(points: [(Int, Int)]) -> Text {
-  "[{points.map(((x, y)) => "[{x}, {y}]").join(", ")}]"
-}
-
-fn map_of(permits: Str = "", patches: Str = "", streams: Str = "") -> Text {
-  "\{\"permits\": [{permits}], \"patches\": [{patches}], \"streams\": [{streams}]}"
-}
-
-fn permit(outline: [(Int, Int)], name: Str = "P") -> Text {
-  days = `"first_day": "2026-01-01", "last_day": "2026-12-31"`
-  "\{\"name\": \"{name}\", {days}, \"outline\": {json_points(outline)}}"
-}
-
-fn patch(outline: [(Int, Int)], name: Str = "N") -> Text {
-  "\{\"name\": \"{name}\", \"outline\": {json_points(outline)}}"
-}
-
-fn complaint(map: Str) -> Text {
-  _ = map_file.parse(map) catch e { return "{e}" }
-  "accepted"
-}
-
-fn check(map: Str, circle: Str) -> Text {
-  protocol.reply_to(map_file.parse(map), "check t {circle} 2026-06-01 2026-07-31") else "no reply"
-}
-
 // Tries it as a map's second permit and second patch, in both directions and from each point.
-fn expect_refused(outline: [(Int, Int)], advice: Str) {
-  good = pairs_in("0,0 9,0 0,9")
+fn expect_refused(drawn: Str, advice: Str) {
+  (good, outline) = ("0,0 9,0 0,9", drawn.words().list())
   for start in 0..outline.size {
     turned = outline[start..] + outline[..start]
-    for listed in [turned, turned.reversed(), turned + [turned[0]]] {
+    for order in [turned, turned.reversed(), turned + [turned[0]]] {
+      listed = order.join(" ")
       for (place, map) in [
-        ("permits[1].outline", map_of(permits: "{permit(good)}, {permit(listed)}")),
-        ("patches[1].outline", map_of(patches: "{patch(good)}, {patch(listed)}")),
+        ("permits[1].outline", map_of(permits: "{permit_entry(good)}, {permit_entry(listed)}")),
+        ("patches[1].outline", map_of(patches: "{patch_entry(good)}, {patch_entry(listed)}")),
       ] {
         expect complaint(map).contains(place) and complaint(map).contains(advice)
       }
@@ -57,14 +31,16 @@ test "three rings that are listed in turn are refused" {
   )
 
   advice = "come back out of each hole or island the same way before going to the next"
-  expect_refused(pairs_in(drawn), advice)
+  expect_refused(drawn, advice)
 }
 
 test "two rings load, and so do more if the outline comes back out of each" {
   drawn = each("{block} {first_hole}", "{block} {first_hole} 0,0 {second_hole}")
-  expect check(map_of(permit(pairs_in(drawn))), "150 150 8")
+  expect check(map_of(permit_entry(drawn)), "150 150 8")
     == "permitted t reason=clear feature=permit side=inside distance=150.00 name=P\n"
 }
+
+fn text_of(points: [(Int, Int)]) -> Text { points.map(((x, y)) => "{x},{y}").join(" ") }
 
 // Small triangles in a row from west to east. Their first points can all be seen from 0,0.
 fn random_row(edit rng: Rng, count: Int) -> List<Pairs> {
@@ -101,7 +77,7 @@ test "a map that loads permits just the ground that its rings enclose" (seed: In
   outline.insert(doubled, outline[doubled])
   if rng.below(2) == 0 { outline.reverse() }
 
-  map = map_of(permit(outline))
+  map = map_of(permit_entry(text_of(outline)))
   if complaint(map) != "accepted" {
     expect rings.size > 2 and not comes_back
     return
@@ -109,24 +85,17 @@ test "a map that loads permits just the ground that its rings enclose" (seed: In
 
   between = List.filled_by(20, _ => (1 + rng.below(699), 1 + rng.below(1999)))
   for spot in row.map(ring => (ring[0].0, ring[0].1 + 15)) + between {
-    enclosing = rings.count(ring => is_permitted(map_of(permit(ring)), spot))
+    enclosing = rings.count(ring => is_permitted(map_of(permit_entry(text_of(ring))), spot))
     expect is_permitted(map, spot) == (enclosing == 1)
   }
-}
-
-const sample: [u8] = embed "../sample/forest.json"
-
-fn sample_with(before: Str, after: Str) -> Text {
-  text = sample.utf8_lossy()
-  expect text.contains(before)
-  text.replace(before, after)
 }
 
 const grid_advice = "check the grid and the order of the coordinates"
 
 test "a patch with swapped coordinates is refused by name" {
   refusal = complaint(
-    sample_with(
+    edited(
+      sample,
       "[[512250, 5412250], [512330, 5412250], [512330, 5412330], [512250, 5412330]]",
       "[[5412250, 512250], [5412250, 512330], [5412330, 512330], [5412330, 512250]]",
     )
@@ -136,33 +105,32 @@ test "a patch with swapped coordinates is refused by name" {
 }
 
 test "a stream with a stray point is refused by name" {
-  refusal = complaint(sample_with("[512500, 5411950]", "[512500, 5411950], [0, 0]"))
+  refusal = complaint(edited(sample, "[512500, 5411950]", "[512500, 5411950], [0, 0]"))
   expect refusal.contains("Alder Creek") and refusal.contains(grid_advice)
 }
 
 fn block_and_stream(course: Str) -> Text {
-  stream = "\{\"name\": \"S\", \"buffer\": 30, \"course\": {course}}"
-  map_of(permit(pairs_in("0,0 400,0 400,400 0,400")), streams: stream)
+  map_of(permit_entry("0,0 400,0 400,400 0,400"), streams: stream_entry(course, 30))
 }
 
 test "a map may span 2,000 km, not counting buffers" {
-  course = each("[[2000000,0],[2000000,100]]", "[[0,-1999600],[100,-1999600]]")
+  course = each("2000000,0 2000000,100", "0,-1999600 100,-1999600")
   expect check(block_and_stream(course), "150 150 8")
     == "permitted t reason=clear feature=permit side=inside distance=150.00 name=P\n"
 }
 
 test "a map may not span a centimeter more" {
-  course = each("[[2000000.01,0],[2000000,100]]", "[[0,-1999600.01],[100,-1999600]]")
+  course = each("2000000.01,0 2000000,100", "0,-1999600.01 100,-1999600")
   expect complaint(block_and_stream(course)).contains(grid_advice)
 }
 
 type Kind = permits | patches | streams
 
-fn entry(kind: Kind, name: Str, points: [(Int, Int)]) -> Text {
+fn entry(kind: Kind, name: Str, points: Str) -> Text {
   match kind {
-    :permits => permit(points, name)
-    :patches => patch(points, name)
-    :streams => "\{\"name\": \"{name}\", \"buffer\": 0, \"course\": {json_points(points)}}"
+    :permits => permit_entry(points, name)
+    :patches => patch_entry(points, name)
+    :streams => stream_entry(points, 0, name)
   }
 }
 
@@ -175,9 +143,9 @@ test "the refusal names the feature at each extreme, whatever its kind" {
   }
 
   lists = Kind.all.map(kind => {
-    var entries: List<Text> = [entry(kind, "Middle", pairs_in("0,0 9,0 0,9"))]
-    if kind == low { entries.push(entry(kind, "Low", pairs_in(lowest))) }
-    if kind == high { entries.push(entry(kind, "Höjd 2", pairs_in(highest))) }
+    var entries: List<Text> = [entry(kind, "Middle", "0,0 9,0 0,9")]
+    if kind == low { entries.push(entry(kind, "Low", lowest)) }
+    if kind == high { entries.push(entry(kind, "Höjd 2", highest)) }
     entries.join(", ")
   })
 
@@ -190,28 +158,28 @@ test "a way back through different points is refused" {
   drawn =
     each("0,0 100,0 150,0 200,0 300,0 300,100 200,100 200,0 100,0 100,100 0,100", "0,0 9,0 7,0 7,7")
 
-  expect_refused(pairs_in(drawn), "list the same points both ways")
+  expect_refused(drawn, "list the same points both ways")
 }
 
 test "a way back through the same points is no edge" {
   drawn = "0,0 100,0 150,0 200,0 300,0 300,100 200,100 200,0 150,0 100,0 100,100 0,100"
-  expect check(map_of(permit(pairs_in(drawn))), "150 3 5")
+  expect check(map_of(permit_entry(drawn)), "150 3 5")
     == "prohibited t reason=no_permit feature=permit side=outside distance=50.00 name=P\n"
 }
 
 test "a buffer in quotes may have an exponent" {
-  expect check(sample_with(`"buffer": 30`, `"buffer": "1.5e3"`), "512050 5412300 8")
+  expect check(edited(sample, `"buffer": 30`, `"buffer": "1.5e3"`), "512050 5412300 8")
     == "prohibited t reason=protected feature=stream side=inside distance=1300.00"
       + " name=Alder Creek\n"
 }
 
 test "a coordinate in quotes may have an exponent" {
-  map = sample_with("[512250, 5412250]", `["5.1225e+5", "541225000e-2"]`)
+  map = edited(sample, "[512250, 5412250]", `["5.1225e+5", "541225000e-2"]`)
   expect check(map, "512290 5412290 8")
     == "prohibited t reason=protected feature=patch side=inside distance=40.00 name=Goshawk nest\n"
 }
 
 test "a number in quotes has the same limits" {
-  map = sample_with(`"buffer": 30`, each(`"buffer": "1e-3"`, `"buffer": "1e8"`))
+  map = edited(sample, `"buffer": 30`, each(`"buffer": "1e-3"`, `"buffer": "1e8"`))
   expect complaint(map).contains("streams[0].buffer")
 }
