@@ -4,6 +4,14 @@ import ./protocol
 
 pub const sample: [u8] = embed "../sample/forest.json"
 
+// It has one feature of each kind, and each of its numbers is easy to pick out and edit.
+pub const small_map = """
+  \{"permits": [\{"name": "Björk 7", "first_day": "1970-01-02", "last_day": "1970-01-03",
+                "outline": [[0, 0], [10.25, 0], [0, -1000000]]}],
+   "patches": [\{"name": "nest", "outline": [[1, 1], [2, 1], [1, 2]]}],
+   "streams": [\{"name": "creek", "buffer": 7.5, "course": [[3, 4], [5, 6]]}]}
+  """
+
 pub fn edited(map: [u8], before: Str, after: Str) -> Text {
   text = map.utf8_lossy()
   expect text.contains(before)

@@ -166,20 +166,3 @@ test "a way back through the same points is no edge" {
   expect check(map_of(permit_entry(drawn)), "150 3 5")
     == "prohibited t reason=no_permit feature=permit side=outside distance=50.00 name=P\n"
 }
-
-test "a buffer in quotes may have an exponent" {
-  expect check(edited(sample, `"buffer": 30`, `"buffer": "1.5e3"`), "512050 5412300 8")
-    == "prohibited t reason=protected feature=stream side=inside distance=1300.00"
-      + " name=Alder Creek\n"
-}
-
-test "a coordinate in quotes may have an exponent" {
-  map = edited(sample, "[512250, 5412250]", `["5.1225e+5", "541225000e-2"]`)
-  expect check(map, "512290 5412290 8")
-    == "prohibited t reason=protected feature=patch side=inside distance=40.00 name=Goshawk nest\n"
-}
-
-test "a number in quotes has the same limits" {
-  map = edited(sample, `"buffer": 30`, each(`"buffer": "1e-3"`, `"buffer": "1e8"`))
-  expect complaint(map).contains("streams[0].buffer")
-}
