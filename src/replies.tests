@@ -139,19 +139,15 @@ fn World.nearest_feature(self) -> Feature? {
   (@ranked_areas() + @ranked_permits(0, day_count)).sorted_by(feature => -feature.depth).first()
 }
 
+// Rule 9: it goes by the position, whatever the radius.
 fn World.is_off_map(self) -> Bool {
-  @nearest_feature() is some(nearest) and -nearest.depth - @radius > hundred_km
-}
-
-fn World.gets_off_map(self) -> Bool {
-  if @is_off_map() { return true }
-
-  // Rule 4: what's uncertain with no radius can't be certain with this one.
-  World { ..self, radius: 0 }.is_off_map() and not @reply_on_map().starts_with("uncertain")
+  @nearest_feature() is some(nearest) and -nearest.depth > hundred_km
 }
 
 fn World.expected_reply(self) -> Text {
-  if @gets_off_map() { line("uncertain", "off_map", @nearest_feature()) } else { @reply_on_map() }
+  reply = @reply_on_map()
+  if reply.starts_with("uncertain") or not @is_off_map() { return reply }
+  line("uncertain", "off_map", @nearest_feature())
 }
 
 fn World.reply_on_map(self) -> Text {
@@ -244,7 +240,7 @@ fn World.feature_at(self, p: Spot) -> Feature {
 }
 
 fn World.expected_assessment(self) -> Text {
-  if @gets_off_map() {
+  if @is_off_map() {
     return "error s1 reason=off_map message=the position is over 100 km from everything on the map,"
       + " so check the grid and the order of the coordinates\n"
   }
