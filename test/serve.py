@@ -1,12 +1,10 @@
 #!/usr/bin/env python3
 """Runs the built server on a real socket, with a map of a million points and many handhelds."""
 import datetime
-import json
 import math
-import os
-import socket
-import subprocess
 import time
+
+from running import receive, serving
 
 EAST, NORTH = 500_000, 5_400_000
 
@@ -139,66 +137,46 @@ ASSESSMENTS = [
 ]
 
 
-def assess_each(port):
+def assess_each(server):
     """Returns the time that the slowest took."""
     slowest = 0
-    with socket.socket(socket.AF_INET, socket.SOCK_DGRAM) as handheld:
-        handheld.settimeout(30)
-        handheld.connect(("127.0.0.1", port))
-        for request, verdict, fields in ASSESSMENTS:
-            sent = time.monotonic()
-            handheld.send(f"assess a {request}".encode())
-            reply = handheld.recv(1024).decode()
-            slowest = max(slowest, time.monotonic() - sent)
-            assert reply == f"{verdict} a {fields}\n", (request, reply)
+    for request, verdict, fields in ASSESSMENTS:
+        reply, seconds = server.ask(f"assess a {request}")
+        slowest = max(slowest, seconds)
+        assert reply == f"{verdict} a {fields}\n", (request, reply)
     return slowest
 
 
-def ask_all_at_once(port):
+def ask_all_at_once(server):
     waiting = []
     for i, (request, verdict, reason) in enumerate(CASES * 8):
-        handheld = socket.socket(socket.AF_INET, socket.SOCK_DGRAM)
-        handheld.settimeout(30)
-        handheld.sendto(f"check s{i} {request}".encode(), ("127.0.0.1", port))
+        handheld = server.handheld()
+        handheld.send(f"check s{i} {request}".encode())
         waiting.append((handheld, f"{verdict} s{i} reason={reason}\n"))
     for handheld, expected in waiting:
         with handheld:
-            reply = handheld.recv(1024).decode()
+            reply = receive(handheld)
         assert reply == expected, (reply, expected)
     return len(waiting)
 
 
-def send_oversized(port):
+def send_oversized(server):
     """A real socket can cut a datagram short. Cut to 512 bytes, the first would get a verdict."""
-    with socket.socket(socket.AF_INET, socket.SOCK_DGRAM) as handheld:
-        handheld.settimeout(30)
-        handheld.connect(("127.0.0.1", port))
+    with server.handheld() as handheld:
         handheld.send(f"check cut {CASES[0][0]}".rjust(512).encode() + b"1")
         handheld.send(f"check whole {CASES[0][0]}".rjust(512).encode())
-        reply = handheld.recv(1024).decode()
+        reply = receive(handheld)
     assert reply.startswith("permitted whole "), reply
 
 
-with open("forest.json", "w") as file:
-    json.dump(large_map(), file)
-
-started = time.monotonic()
-server = subprocess.Popen(
-    [os.environ["PROGRAM"], "--listen", "127.0.0.1:0", "--map", "forest.json"],
-    stdout=subprocess.PIPE,
-    text=True,
-)
-try:
-    port = int(server.stdout.readline().rsplit(":", 1)[1])
+with serving(large_map()) as server:
     ready = time.monotonic()
-    count = ask_all_at_once(port)
+    count = ask_all_at_once(server)
     each_ms = (time.monotonic() - ready) / count * 1000
-    print(f"started in {ready - started:.1f} s, and took {each_ms:.1f} ms for each answer")
-    slowest = assess_each(port)
+    print(f"started in {server.seconds_to_start:.1f} s, and took {each_ms:.1f} ms for each answer")
+    slowest = assess_each(server)
     print(f"the slowest assessment took {slowest * 1000:.0f} ms")
     assert slowest < 1
-    send_oversized(port)
-    server.terminate()
-    assert server.wait(10) == 0
-finally:
-    server.kill()
+    send_oversized(server)
+    server.process.terminate()
+    assert server.process.wait(10) == 0
