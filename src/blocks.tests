@@ -2,6 +2,7 @@
 import time { Date }
 import ./forest { Forest, Patch, Permit }
 import ./geometry { Coordinate, Outline, Point }
+import ./maps { map_of, permit_entry }
 import ./protocol
 import ./shapes { box, stream }
 
@@ -74,6 +75,19 @@ test "a gap isn't joined" {
   expect reply("assess g 390 250 15 2026-05-01 2026-05-31", blocks(east_begins: 400_02))
     == "uncertain g days=2026-05-01..2026-05-31:uncertain position=allowed"
       + " settles=10.00 spot=400.01,250.00 feature=permit name=West\n"
+}
+
+test "a rounded corner opens a crack between two permits, unless both have it" {
+  b = permit_entry("0,0 300,0 300,101 200,67.33", "B")
+  without_corner = permit_entry("0,0 300,101 0,101", "A")
+  expect maps.assess(map_of("{without_corner}, {b}"), "200 65 8")
+    == "uncertain t days=2026-06-01..2026-07-31:uncertain position=allowed"
+      + " settles=2.21 spot=199.31,67.10 feature=permit name=A\n"
+
+  with_corner = permit_entry("0,0 200,67.33 300,101 0,101", "A")
+  expect maps.assess(map_of("{with_corner}, {b}"), "200 65 8")
+    == "permitted t days=2026-06-01..2026-07-31:permitted position=allowed"
+      + " settles=36.00 spot=200.00,101.01 feature=permit name=A\n"
 }
 
 test "a radius over 100 m is refused" {

@@ -1,7 +1,7 @@
 // These tests run the real main on a simulated network and clock.
 import tasks
 import server/scenarios { checkpoint, run_command, send_sigterm, udp_connect_to, write_bytes }
-import ./maps { sample }
+import ./maps { edited, sample }
 
 with scenarios
 
@@ -98,6 +98,33 @@ test "it doesn't start with a slip in the map, and says where that is" {
     expect outcome.exit_code == 2 and outcome.stdout == ""
     expect outcome.stderr.contains(`from "Alder Creek" in streams[0] to "CP-104" in permits[0]`)
   })
+}
+
+fn expect_refused(map: Str, message: Str) {
+  scenarios.run(main, autostart: false, files: [("bad.json", map.bytes)], () => {
+    outcome = run_command("--listen 127.0.0.1:8090 --map bad.json")
+    expect outcome.exit_code == 2 and outcome.stdout == ""
+    expect outcome.stderr == "stump-verdict: can't use the map: {message}\n"
+  })
+}
+
+// Each edit adds a fault that comes before those that the map already has.
+test "a map with several faults is refused for one" {
+  too_wide = `the northings span over 2,000 km, from "Alder Creek" in streams[0] to "CP-104" in`
+    + " permits[0], so check the grid and the order of the coordinates"
+  bad_nest = `"patches[0].outline": must go once around some ground without crossing itself,`
+    + " and the other way around any hole"
+  (corners, exchanged) =
+    (", [512330, 5412330], [512250, 5412330]", ", [512250, 5412330], [512330, 5412330]")
+
+  stray = edited(sample, "[512500, 5411950]", "[512500, 5411950], [0, 0]")
+  crossed = edited(stray, corners, exchanged)
+  negative = edited(crossed, `"buffer": 30`, `"buffer": -1`)
+  two_corners = edited(negative, exchanged, "")
+  expect_refused(stray, too_wide)
+  expect_refused(crossed, bad_nest)
+  expect_refused(negative, `"streams[0].buffer": must be 0 to 10000000`)
+  expect_refused(two_corners, bad_nest)
 }
 
 test "it stops cleanly when it's told to" {

@@ -1,4 +1,4 @@
-import ./maps { edited, map_of, small_map }
+import ./maps { check, edited, map_of, sample, small_map }
 import ./shapes { permit, polygon, stream }
 
 // Returns why the small map is refused after one edit.
@@ -33,6 +33,14 @@ test "a map that's cut short, or has more after it, is refused" {
 test "no feature's name can break a reply's line" {
   name = each(`"Björk 7"`, `"nest"`, `"creek"`)
   expect complaint(name, each(`"a\nb"`, `"a\rb"`, `"a\u2028b"`, `""`)).contains(".name")
+}
+
+test "a name may have 200 bytes, and no more" {
+  name = "ö".repeat(100)
+  expect check(edited(sample, "Goshawk nest", name), "512290 5412290 8")
+    == "prohibited t reason=protected feature=patch side=inside distance=40.00 name={name}\n"
+  expect maps.complaint(edited(sample, "Goshawk nest", "{name}x"))
+    == `"patches[0].name": must be 1 to 200 bytes of printable text on one line`
 }
 
 test "a bad stream is refused, with its place in the file" {

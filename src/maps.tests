@@ -53,3 +53,7 @@ pub fn reply(map: [u8], request: Str) -> Text {
 pub fn check(map: [u8], circle: Str) -> Text {
   reply(map, "check t {circle} 2026-06-01 2026-07-31")
 }
+
+pub fn assess(map: [u8], circle: Str) -> Text {
+  reply(map, "assess t {circle} 2026-06-01 2026-07-31")
+}

@@ -1,3 +1,5 @@
+import ./maps { sample }
+
 const empty_forest = Forest {}
 
 // Returns a reply's words up to the free text that ends a refusal.
@@ -61,6 +63,34 @@ test message_for {
   "assess a"            => "send assess TAG EASTING NORTHING RADIUS FIRST_DAY LAST_DAY"
   "check a 0 0 -1 x x"  => "the radius must be 0 to 10000000 meters, with at most 2 decimals"
   "assess a 0 0 -1 x x" => "the radius must be 0 to 100 meters, with at most 2 decimals"
+}
+
+test "an error is a whole line, with its message" {
+  expect maps.check(sample, "512050.001 5412300 8")
+    == "error t reason=bad_position"
+      + " message=coordinates must be -10000000 to 10000000 meters, with at most 2 decimals\n"
+  expect maps.reply(sample, "check t 512050 5412300 8 2026-02-29 2026-07-31")
+    == "error t reason=bad_date message=a day must be a real date, as YYYY-MM-DD\n"
+  expect maps.reply(sample, "check t 512050 5412300 8 2026-07-31 2026-06-01")
+    == "error t reason=backward_period message=the last day is before the first\n"
+  expect maps.reply(sample, "check {"t".repeat(65)} 512050 5412300 8 2026-06-01 2026-07-31")
+    == "error ? reason=bad_tag message=the tag must be 1 to 64 printable ASCII characters\n"
+}
+
+fn clear_answer(tag: Str) -> Text {
+  "permitted {tag} reason=clear feature=permit side=inside distance=50.00 name=CP-104\n"
+}
+
+test "a request may spell its numbers and space its words in other ways" {
+  expect maps.check(sample, "512050 5412300 8") == clear_answer("t")
+  request = "check t 5.1205e5 +5412300 8.500 2026-06-01 2026-07-31\r\n"
+  expect maps.reply(sample, request.replace(" ", each("\t", "  "))) == clear_answer("t")
+}
+
+test "the longest tag comes back whole" {
+  tag = "t".repeat(64)
+  expect maps.reply(sample, "check {tag} 512050 5412300 8 2026-06-01 2026-07-31")
+    == clear_answer(tag)
 }
 
 test "an answer gives the feature's side and distance, if there's a feature" {
