@@ -8,6 +8,7 @@
 // that are listed in turn, and a way back through different points.
 
 import ./geometry { Edge, Outline, Point, leftward, max_coordinate }
+import ./rings
 
 pub type Fault = ambiguous | rings_in_turn | overlap
 
@@ -118,44 +119,6 @@ fn borders_agree(laps: Map<Edge, Int>) -> Bool {
   not directions.is_empty()
 }
 
-// For each point of the loop, the size of the closed ring that begins there, if one does. That's
-// three or more different points, and then the first again.
-fn ring_sizes(points: [Point]) -> List<Size?> {
-  claim result.size == points.size
-
-  var sizes = List<Size?>.filled(points.size, none), last_seen = Map<Point, Int>()
-  var different_from = 0  // No point from here to `end` is listed twice.
-  for end in 0..2 * points.size {
-    start = replace(edit last_seen.get_or_insert(points[end % points.size], -1), end)
-    if start >= points.size { break }
-    if start < different_from { continue }
-    if end - start >= 3 { sizes[start] = end - start + 1 }
-    different_from = start + 1
-  }
-
-  sizes
-}
-
-// Whether the loop is nothing but closed rings, and the lines from each to the next draw one more.
-// With two rings they don't, since the second line goes back along the first.
-fn has_rings_in_turn(points: [Point]) -> Bool {
-  var sizes = ring_sizes(points)
-  for start in 0..points.size {
-    // No two rings end at the same place, so each need only be followed once.
-    var firsts = List<Point>(), at = start
-    while at < start + points.size and sizes[at % points.size].take() is some(size) {
-      firsts.push(points[at % points.size])
-      at += size
-    }
-
-    if at == start + points.size and firsts.size >= 3 and not Outline(firsts).border().is_empty() {
-      return true
-    }
-  }
-
-  false
-}
-
 fn is_cut(edge: Edge, corners: [Point]) -> Bool {
   var is_whole = true
   each_piece(edge, corners, piece => is_whole = piece == edge)
@@ -184,7 +147,7 @@ pub fn fault_in(outline: Outline) -> Fault? {
 
   // Each closed ring repeats a corner.
   repeats = edges.size - corners.size
-  if repeats >= 3 and has_rings_in_turn(edges.map(edge => edge.from)) { return :rings_in_turn }
+  if repeats >= 3 and rings.are_in_turn(edges.map(edge => edge.from)) { return :rings_in_turn }
   if corners.size < 3 or crosses_itself(edit edges) { return :ambiguous }
 
   // Most outlines never touch themselves, and those need no more work.
