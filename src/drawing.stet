@@ -1,11 +1,8 @@
-// Checks that an outline is drawn so that there's no doubt which ground it encloses.
-//
-// Its lines divide the ground into regions. Someone who looks at the drawing takes each line
-// between two regions to have the inside on just one side. The winding count says the same if the
-// outline runs along each such line once, and always has the inside on the same hand.
-//
-// Two slips make a clear drawing of the wrong ground, so they're looked for as well: closed rings
-// that are listed in turn, and a way back through different points.
+// Checks that an outline is drawn so that there's no doubt which ground it encloses. Two slips make
+// a clear drawing of the wrong ground, so they're looked for as well: closed rings that are listed
+// in turn, and a way back through different points.
+
+part regions
 
 import ./geometry { Edge, Outline, Point, leftward, max_coordinate }
 import ./rings
@@ -22,9 +19,31 @@ pub fn Fault.message(self) -> Text {
   }
 }
 
-fn west(edge: Edge) -> Int { min(edge.from.x, edge.to.x) }
+// There's none if the outline encloses some ground, leaves no doubt which, and has neither slip. It
+// may touch itself. NOTES.md gives the order of the faults.
+pub fn fault_in(outline: Outline) -> Fault? {
+  drawing = Drawing(outline)
+  if drawing.has_rings_in_turn() { return :rings_in_turn }
+  if drawing.corners.size < 3 or drawing.crosses_itself() { return :ambiguous }
 
-fn east(edge: Edge) -> Int { max(edge.from.x, edge.to.x) }
+  cut = drawing.cut_edges()
+  if not drawing.has_clear_inside(cut) { return :ambiguous }
+  if drawing.has_overlap(outline, cut) { :overlap } else { none }
+}
+
+// `edges` is in the outline's order, and `corners` has each of their ends once, in order of rank.
+data Drawing { edges: List<Edge>, corners: List<Point> }
+
+fn Drawing.new(outline: Outline) -> Drawing {
+  // A corner that's repeated at once makes no edge.
+  var edges = geometry.edges_around(outline.corners)
+  edges.retain(edge => edge.from != edge.to)
+
+  var corners = edges.map(edge => edge.from)
+  corners.sort_by_int(rank)
+  corners.dedup()
+  Drawing { edges, corners }
+}
 
 // Orders points from west to east and then from south to north, and so along any straight line.
 fn rank(p: Point) -> Int { p.x * (2 * max_coordinate + 1) + p.y }
@@ -35,24 +54,30 @@ fn made_rising(edge: Edge) -> Edge {
   if is_rising(edge) { edge } else { edge.back() }
 }
 
+// How often the outline comes back to a corner that it has already left.
+fn Drawing.repeats(self) -> Int { @edges.size - @corners.size }
+
+fn Drawing.has_rings_in_turn(self) -> Bool {
+  // It takes three rings, and each repeats a corner. Most outlines need no search.
+  @repeats() >= 3 and rings.are_in_turn(@edges.map(edge => edge.from))
+}
+
+fn west(edge: Edge) -> Int { min(edge.from.x, edge.to.x) }
+
+fn east(edge: Edge) -> Int { max(edge.from.x, edge.to.x) }
+
 // Whether the ends of `other` are on opposite sides of the line of `edge`, with neither on it.
 fn splits(edge: Edge, other: Edge) -> Bool {
   leftward(other.from, edge.from, edge.to).sign() * leftward(other.to, edge.from, edge.to).sign()
     < 0
 }
 
-// A corner that's repeated at once makes no edge.
-fn edges_of(corners: [Point]) -> List<Edge> {
-  var edges = geometry.edges_around(corners)
-  edges.retain(edge => edge.from != edge.to)
-  edges
-}
-
-// Whether two edges cross between their ends. It leaves them sorted from west to east.
-fn crosses_itself(edit edges: List<Edge>) -> Bool {
-  edges.sort_by_int(west)
-  for i, edge in edges {
-    for other in edges[i + 1..] {
+// Whether two edges cross between their ends.
+fn Drawing.crosses_itself(self) -> Bool {
+  var west_to_east = copy @edges
+  west_to_east.sort_by_int(west)
+  for i, edge in west_to_east {
+    for other in west_to_east[i + 1..] {
       if west(other) >= east(edge) { break }
       if splits(edge, other) and splits(other, edge) { return true }
     }
@@ -61,109 +86,47 @@ fn crosses_itself(edit edges: List<Edge>) -> Bool {
   false
 }
 
-// Cuts the edge at each corner that's on it, and visits the pieces, which run the way that it does.
-// `corners` is in order of rank, with no repeats.
-fn each_piece(edge: Edge, corners: [Point], visit: fn(Edge)) {
+fn Drawing.corners_after(self, p: Point) -> [Point] {
+  @corners[@corners.partition_point(corner => rank(corner) <= rank(p))..]
+}
+
+fn is_in_line(p: Point, edge: Edge) -> Bool { leftward(p, edge.from, edge.to) == 0 }
+
+// An edge is cut if it meets another corner before its own end.
+fn Drawing.is_cut(self, edge: Edge) -> Bool {
   rising = made_rising(edge)
-  var from = rising.from
-  for to in corners[corners.partition_point(corner => rank(corner) <= rank(from))..] {
-    if leftward(to, edge.from, edge.to) != 0 { continue }
-    visit(if is_rising(edge) { Edge { from, to } } else { Edge { from: to, to: from } })
-    if to == rising.to { return }
+  @corners_after(rising.from).first_where(corner => is_in_line(corner, edge)) != rising.to
+}
+
+fn Drawing.cut_edges(self) -> Set<Edge> { Set.of(@edges.filter(edge => @is_cut(edge))) }
+
+// Cuts the edge at each corner that's on it. The pieces run the way that it does.
+fn Drawing.pieces_of(self, edge: Edge) -> List<Edge> {
+  rising = made_rising(edge)
+  var pieces = List<Edge>(), from = rising.from
+  for to in @corners_after(rising.from) {
+    if not is_in_line(to, edge) { continue }
+    pieces.push(if is_rising(edge) { Edge { from, to } } else { Edge { from: to, to: from } })
+    if to == rising.to { break }
     from = to
   }
+
+  pieces
 }
 
-// Orders the pieces that leave one corner counterclockwise.
-fn turns_before(one: Edge, other: Edge) -> Bool {
-  if is_rising(one) != is_rising(other) { return is_rising(one) }
-  leftward(other.to, one.from, one.to) > 0
-}
+// Whether two different edges of the border run along each other. Then one of them is cut, and one
+// of its pieces is either the other edge or a piece of that.
+fn Drawing.has_overlap(self, outline: Outline, cut: Set<Edge>) -> Bool {
+  if cut.is_empty() { return false }
 
-// Numbers the region to the left of each piece, by walking around that region. `pieces` has each
-// piece in both directions. They're all joined up, so a region has only one border.
-fn regions_to_left(pieces: [Edge]) -> Map<Edge, Int> {
-  var next = Map<Edge, Edge>()
-  next.reserve(pieces.size)
-  for _, fan in pieces.group_by(piece => piece.from) {
-    var around = copy fan
-    around.sort_with(turns_before)
-    for i, piece in around { next[around[(i + 1) % around.size].back()] = piece }
-  }
-
-  var regions = Map<Edge, Int>()
-  regions.reserve(pieces.size)
-  for region, start in pieces {
-    var piece = start
-    while not regions.has(piece) {
-      regions[piece] = region
-      piece = next.get(piece) else panic("each piece is listed in both directions")
+  // Direction doesn't matter here, so every edge and piece is taken as rising.
+  var taken = Set.of(outline.border().map(made_rising))
+  for edge in Set.of(cut.map(made_rising)) {
+    if not taken.has(edge) { continue }
+    for piece in @pieces_of(edge) {
+      if not taken.add(piece) { return true }
     }
   }
 
-  regions
-}
-
-// `laps` says how many more times the outline runs along each piece than back along it.
-fn borders_agree(laps: Map<Edge, Int>) -> Bool {
-  regions = regions_to_left(laps.keys())
-  var directions = Map<Int, Int>()  // 1 if the outline keeps the region on its left, or else -1
-  for piece, count in laps {
-    region = regions.get(piece) else panic("each piece has a region")
-
-    // A way in to a hole, or across to an island, has the same region on both sides.
-    if regions.get(piece.back()) == region { continue }
-    if count is not (1 | -1) or directions.get_or_insert(region, count) != count { return false }
-  }
-
-  not directions.is_empty()
-}
-
-fn is_cut(edge: Edge, corners: [Point]) -> Bool {
-  var is_whole = true
-  each_piece(edge, corners, piece => is_whole = piece == edge)
-  not is_whole
-}
-
-// Whether two different edges run along each other, and so share a piece. All of them are rising.
-fn has_overlap(edges: [Edge], corners: [Point]) -> Bool {
-  var owners = Map<Edge, Edge>(), is_shared = false
-  for edge in edges {
-    each_piece(edge, corners, piece => {
-      if owners.get_or_insert(piece, edge) != edge { is_shared = true }
-    })
-  }
-
-  is_shared
-}
-
-// There's none if the outline encloses some ground, leaves no doubt which, and has neither slip. It
-// may touch itself.
-pub fn fault_in(outline: Outline) -> Fault? {
-  var edges = edges_of(outline.corners)
-  var corners = edges.map(edge => edge.from)
-  corners.sort_by_int(rank)
-  corners.dedup()
-
-  // Each closed ring repeats a corner.
-  repeats = edges.size - corners.size
-  if repeats >= 3 and rings.are_in_turn(edges.map(edge => edge.from)) { return :rings_in_turn }
-  if corners.size < 3 or crosses_itself(edit edges) { return :ambiguous }
-
-  // Most outlines never touch themselves, and those need no more work.
-  if repeats == 0 and not edges.any(edge => is_cut(edge, corners)) { return none }
-
-  // Only an edge that's cut, or is a piece of one, can run along another.
-  var laps = Map<Edge, Int>(), suspects = Set<Edge>()
-  for edge in edges {
-    each_piece(edge, corners, piece => {
-      if piece != edge { suspects.extend([made_rising(edge), made_rising(piece)]) }
-      laps.get_or_insert(piece, 0) += 1
-      laps.get_or_insert(piece.back(), 0) -= 1
-    })
-  }
-
-  if not borders_agree(laps) { return :ambiguous }
-  border = outline.border().map(made_rising).filter(edge => suspects.has(edge))
-  if has_overlap(border, corners) { :overlap } else { none }
+  false
 }

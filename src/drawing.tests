@@ -1,9 +1,6 @@
 import ./shapes { SmallPairs, pairs_in, points, polygon, small_points }
 
-fn has_crossing(corners: [Point]) -> Bool {
-  var edges = edges_of(corners)
-  crosses_itself(edit edges)
-}
+fn has_crossing(corners: [Point]) -> Bool { Drawing(Outline(corners)).crosses_itself() }
 
 test "an outline may touch itself, but not cross" {
   expect has_crossing(points([(0, 0), (9, 0), (0, 9), (9, 9)]))
