@@ -4,77 +4,6 @@
 // read row by row instead.
 part of geometry
 
-// A rectangle of spots, from its southwest corner to its northeast one.
-pub data Tile { low: Point, high: Point } where low.x <= high.x and low.y <= high.y
-
-pub spec fn Tile.has(self, spot: Point) -> Bool {
-  @low.x <= spot.x <= @high.x and @low.y <= spot.y <= @high.y
-}
-
-pub spec fn Tile.holds(self, other: Tile) -> Bool { @has(other.low) and @has(other.high) }
-
-// It stops at the limits of the grid, since there are no spots beyond them.
-pub fn Tile.around(center: Point, radius: Length) -> Tile {
-  claim every spot: Point {
-    if is_within(spot, center, radius) { result.has(spot) }
-  }
-
-  limit = max_coordinate
-  Tile {
-    low: Point { x: max(center.x - radius, -limit), y: max(center.y - radius, -limit) },
-    high: Point { x: min(center.x + radius, limit), y: min(center.y + radius, limit) },
-  }
-}
-
-pub fn Tile.nearest_to(self, p: Point) -> Point {
-  Point { x: p.x.clamp(@low.x, @high.x), y: p.y.clamp(@low.y, @high.y) }
-}
-
-fn Tile.farthest_from(self, p: Point) -> Point {
-  Point {
-    x: if p.x - @low.x > @high.x - p.x { @low.x } else { @high.x },
-    y: if p.y - @low.y > @high.y - p.y { @low.y } else { @high.y },
-  }
-}
-
-// No two of its spots are farther apart than this.
-pub fn Tile.span(self) -> Int { (@high.x - @low.x) + (@high.y - @low.y) }
-
-fn Tile.middle(self) -> Point {
-  Point { x: @low.x + (@high.x - @low.x) / 2, y: @low.y + (@high.y - @low.y) / 2 }
-}
-
-// None of its spots is farther than this from its middle.
-fn Tile.reach(self) -> Int { (@high.x - @middle().x) + (@high.y - @middle().y) }
-
-pub fn Tile.halves(self) -> (Tile, Tile) {
-  require @span() > 0
-  claim every spot: Point { @has(spot) == (result.0.has(spot) or result.1.has(spot)) }
-  claim result.0.span() < @span() and result.1.span() < @span()
-
-  (width, height) = (@high.x - @low.x, @high.y - @low.y)
-  (x, y) = (@low.x + width / 2, @low.y + height / 2)
-  (high, low) = if width > height {
-    (Point { ..@high, x }, Point { ..@low, x: x + 1 })
-  } else {
-    (Point { ..@high, y }, Point { ..@low, y: y + 1 })
-  }
-
-  (Tile { ..self, high }, Tile { ..self, low })
-}
-
-fn Edge.is_near(self, p: Point, distance: Int) -> Bool {
-  claim result == is_near_edge(p, @from, @to, distance)
-
-  if distance < 0 { return false }
-  proof edge_distance_is_exact(p, @from, @to, distance)
-  squared_distance_to_edge(p, @from, @to) <= i128(distance) * distance
-}
-
-spec fn is_near_any(p: Point, edges: [Edge], distance: Int) -> Bool {
-  any edge in edges { is_near_edge(p, edge.from, edge.to, distance) }
-}
-
 fn Edge.squared_distance(self, p: Point) -> Int { squared_distance_to_edge(p, @from, @to) }
 
 // How far east of `start` the edge covers its row, up to `limit`. What it covers has no break.
@@ -246,19 +175,8 @@ fn Tile.is_covered(
   proof corner_is_farthest(self, center, known)
   if squared_length(center, @farthest_from(center)) <= known * known { return true }
 
-  (middle, reach) = (@middle(), @reach())
-  proof probe_settles_tile(self, middle, reach, buffer)
-  if edges.any(edge => edge.is_near(middle, buffer - reach)) { return true }
-  nearby = edges.filter(edge => edge.is_near(middle, buffer + reach))
+  :nearby(nearby) = @sift(edges, buffer) else return true
   prove @has(probe) and is_within(probe, center, radius)
-
-  // The edges that were dropped cover none of the tile.
-  prove every spot: Point {
-    if @has(spot) {
-      is_near_any(spot, nearby, buffer) == is_near_any(spot, edges, buffer)
-    }
-  }
-
   if not nearby.any(edge => edge.is_near(probe, buffer)) { return false }
   if @span() <= span_for_rows(nearby.size, buffer) {
     return @is_covered_by_rows(center, radius, nearby, buffer)
@@ -269,10 +187,6 @@ fn Tile.is_covered(
   // allow(deep-input): each side of a tile can be halved at most 31 times.
   one.is_covered(center, known, radius, nearby, buffer)
     and other.is_covered(center, known, radius, nearby, buffer)
-}
-
-fn Strip.edges(self) -> List<Edge> {
-  List.filled_by(@course.size - 1, i => Edge { from: @course[i], to: @course[i + 1] })
 }
 
 fn Strip.covers(self, center: Point, known: Length, radius: Length) -> Bool {

@@ -1,7 +1,7 @@
 // Flat geometry in whole centimeters. The arithmetic is exact, so no answer depends on the order or
 // the direction of a line's points.
 
-part coverage, pieces
+part tile, coverage, pieces
 part proofs/borders, proofs/distances, proofs/circles, proofs/reversal, proofs/tiles
 part proofs/cutting, proofs/grid_limits
 
@@ -169,6 +169,10 @@ pub fn Outline.border(self) -> List<Edge> {
   edges
 }
 
+fn Strip.edges(self) -> List<Edge> {
+  List.filled_by(@course.size - 1, i => Edge { from: @course[i], to: @course[i + 1] })
+}
+
 fn squared_length(a: Point, b: Point) -> Int {
   claim result >= 0
 
@@ -199,6 +203,18 @@ fn squared_distance_to_edge(p: Point, a: Point, b: Point) -> Int {
   proof square_is_nonnegative(offset)
   proof quotient_rounds_up(square(offset), span, squared_length(p, a))
   Int((offset * offset + span - 1) / span)
+}
+
+fn Edge.is_near(self, p: Point, distance: Int) -> Bool {
+  claim result == is_near_edge(p, @from, @to, distance)
+
+  if distance < 0 { return false }
+  proof edge_distance_is_exact(p, @from, @to, distance)
+  squared_distance_to_edge(p, @from, @to) <= i128(distance) * distance
+}
+
+spec fn is_near_any(p: Point, edges: [Edge], distance: Int) -> Bool {
+  any edge in edges { is_near_edge(p, edge.from, edge.to, distance) }
 }
 
 fn squared_distance_to_path(p: Point, path: [Point]) -> Int {

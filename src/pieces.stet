@@ -3,8 +3,8 @@
 part of geometry
 
 // An outline's piece knows how often the outline goes around the tile's southwest corner, and a
-// strip's knows its buffer.
-type Fill = turns(Int) | buffer(Length)
+// strip's knows its buffer. Once one edge of a strip covers the tile, its piece is simply full.
+type Fill = turns(Int) | buffer(Length) | full
 
 pub type Piece { pub readonly tile: Tile, edges: List<Edge>, fill: Fill }
   claim if @fill is :turns(turns) { is_steady(turns, @edges, @tile) }
@@ -17,6 +17,7 @@ pub spec fn Piece.covers(self, spot: Point) -> Bool {
     :turns(turns) =>
       turns + total_drift(@edges, @tile.low, spot) != 0 or is_near_any(spot, @edges, 0)
     :buffer(buffer) => is_near_any(spot, @edges, buffer)
+    :full => true
   }
 }
 
@@ -67,6 +68,7 @@ pub fn Piece.has(self, spot: Point) -> Bool {
     :turns(turns) => turns_after_walk(turns, @edges, @tile.low, spot) != 0
       or @edges.any(edge => edge.is_near(spot, 0))
     :buffer(buffer) => @edges.any(edge => edge.is_near(spot, buffer))
+    :full => true
   }
 }
 
@@ -124,16 +126,10 @@ fn strip_piece(edges: [Edge], buffer: Length, tile: Tile) -> Piece {
     if tile.has(spot) { result.covers(spot) == is_near_any(spot, edges, buffer) }
   }
 
-  (middle, reach) = (tile.middle(), tile.reach())
-  proof probe_settles_tile(tile, middle, reach, buffer)
-  nearby = edges.filter(edge => edge.is_near(middle, buffer + reach))
-
-  // If one edge covers the tile, it's as if an outline went around it all.
-  if nearby.any(edge => edge.is_near(middle, buffer - reach)) {
-    return Piece { tile, edges: [], fill: :turns(1) }
+  match take tile.sift(edges, buffer) {
+    :covered => Piece { tile, edges: [], fill: :full }
+    :nearby(nearby) => Piece { tile, edges: nearby, fill: :buffer(buffer) }
   }
-
-  Piece { tile, edges: nearby, fill: :buffer(buffer) }
 }
 
 pub fn Strip.piece(self, tile: Tile) -> Piece {
@@ -161,5 +157,6 @@ pub fn Piece.cut_to(self, tile: Tile) -> Piece {
       fill: :turns(turns_after_walk(turns, @edges, @tile.low, tile.low)),
     }
     :buffer(buffer) => strip_piece(@edges, buffer, tile)
+    :full => Piece { tile, edges: [], fill: :full }
   }
 }

@@ -24,28 +24,28 @@ proof fn corner_is_farthest(tile: Tile, center: Point, radius: Int) {
   }
 }
 
-proof fn straight_is_shorter(dx: Int, dy: Int, reach: Int) {
-  require dx.abs() + dy.abs() <= reach
-  claim square(dx) + square(dy) <= square(reach)
+proof fn straight_is_shorter(dx: Int, dy: Int, half_span: Int) {
+  require dx.abs() + dy.abs() <= half_span
+  claim square(dx) + square(dy) <= square(half_span)
 }
 
 // An edge that covers any of a tile is near the probe, and one that's very near covers it all.
-proof fn probe_settles_tile(tile: Tile, probe: Point, reach: Int, buffer: Int) {
+proof fn probe_settles_tile(tile: Tile, probe: Point, half_span: Int, buffer: Int) {
   require max(probe.x - tile.low.x, tile.high.x - probe.x)
       + max(probe.y - tile.low.y, tile.high.y - probe.y)
-    <= reach
+    <= half_span
   claim every spot: Point, edge: Edge {
     if tile.has(spot) {
       if is_near_edge(spot, edge.from, edge.to, buffer) {
-        is_near_edge(probe, edge.from, edge.to, buffer + reach)
+        is_near_edge(probe, edge.from, edge.to, buffer + half_span)
       } else {
-        not is_near_edge(probe, edge.from, edge.to, buffer - reach)
+        not is_near_edge(probe, edge.from, edge.to, buffer - half_span)
       }
     }
   } by {
-    straight_is_shorter(spot.x - probe.x, spot.y - probe.y, reach)
-    edge_near_after_step(spot, probe, reach, edge.from, edge.to, buffer)
-    edge_near_after_step(probe, spot, reach, edge.from, edge.to, buffer - reach)
+    straight_is_shorter(spot.x - probe.x, spot.y - probe.y, half_span)
+    edge_near_after_step(spot, probe, half_span, edge.from, edge.to, buffer)
+    edge_near_after_step(probe, spot, half_span, edge.from, edge.to, buffer - half_span)
   }
 }
 
