@@ -27,12 +27,15 @@ pub data Edge { from: Point, to: Point }
 
 pub fn Edge.back(self) -> Edge { Edge { from: @to, to: @from } }
 
-// The last corner is joined to the first. `on_border` is about the edge that leaves each corner.
-pub type Outline { pub readonly corners: List<Point>, on_border: List<Bool> }
-  where corners.size >= 3 and on_border.size == corners.size
-  claim every i in 0..@corners.size {
-    @on_border[i] == is_border(ring_edges(@corners), edge_from(@corners, i))
-  }
+// How often an outline runs along an edge, beside how often it runs back along it. If that's as
+// often, the edge is retraced, like the way in to a hole. A border may also be traced out and back
+// once more, and then that way back is against the border.
+type Tracing = border | retraced | against_border
+
+// The last corner is joined to the first. `tracings` is about the edge that leaves each corner.
+pub type Outline { pub readonly corners: List<Point>, tracings: List<Tracing> }
+  where corners.size >= 3 and tracings.size == corners.size
+  claim are_tracings(@tracings, @corners)
 
 // All the ground within `buffer` of the line through the points of `course`.
 pub data Strip { course: List<Point>, buffer: Length } where course.size >= 2
@@ -80,6 +83,17 @@ spec fn ring_edges(corners: [Point]) -> [Edge] {
 // An edge that's traced as often each way, like the way in to a hole, borders nothing.
 spec fn is_border(edges: [Edge], edge: Edge) -> Bool {
   edges.count_of(edge) > edges.count_of(edge.back())
+}
+
+spec fn is_retraced(edges: [Edge], edge: Edge) -> Bool {
+  edges.count_of(edge) == edges.count_of(edge.back())
+}
+
+spec fn are_tracings(tracings: [Tracing], corners: [Point]) -> Bool {
+  tracings.size == corners.size and every i in 0..corners.size {
+    (tracings[i] is :border) == is_border(ring_edges(corners), edge_from(corners, i))
+      and (tracings[i] is :retraced) == is_retraced(ring_edges(corners), edge_from(corners, i))
+  }
 }
 
 // Some point on the border, whether or not it's a whole centimeter, is within `distance` of p.
@@ -139,31 +153,31 @@ fn count_each(edges: [Edge]) -> Map<Edge, Int> {
   counts
 }
 
-fn border_marks(corners: [Point]) -> List<Bool> {
-  claim result.size == corners.size
-  claim every i in 0..corners.size {
-    result[i] == is_border(ring_edges(corners), edge_from(corners, i))
-  }
+fn tracings_of(corners: [Point]) -> List<Tracing> {
+  claim are_tracings(result, corners)
 
   edges = edges_around(corners)
   counts = count_each(edges)
   proof ring_edges_leave_corners(corners)
-  edges.map(edge => (counts.get(edge) else 0) > (counts.get(edge.back()) else 0))
+  edges.map(edge => {
+    (out, back) = (counts.get(edge) else 0, counts.get(edge.back()) else 0)
+    if out > back { Tracing.border } else if out == back { :retraced } else { :against_border }
+  })
 }
 
 pub fn Outline.new(take corners: List<Point>) -> Outline {
   require corners.size >= 3
   claim result.corners == corners
 
-  on_border = border_marks(corners)
-  Outline { corners, on_border }
+  tracings = tracings_of(corners)
+  Outline { corners, tracings }
 }
 
 // Its edges, without the lines that it traces out and back.
 pub fn Outline.border(self) -> List<Edge> {
   var edges = List<Edge>()
-  for i, is_on_border in @on_border {
-    if is_on_border { edges.push(edge_from(@corners, i)) }
+  for i, tracing in @tracings {
+    if tracing is :border { edges.push(edge_from(@corners, i)) }
   }
 
   edges
@@ -269,17 +283,17 @@ fn Outline.distance(self, p: Point) -> Int {
   var least = Int.max_value()
   for i in 0..@corners.size {
     invariant every j in 0..i {
-      if @on_border[j] {
+      if @tracings[j] is :border {
         least <= squared_distance_to_edge(p, edges[j].from, edges[j].to)
       }
     }
 
     invariant least == Int.max_value() or any j in 0..i {
-      @on_border[j] and least == squared_distance_to_edge(p, edges[j].from, edges[j].to)
+      @tracings[j] is :border and least == squared_distance_to_edge(p, edges[j].from, edges[j].to)
     }
 
     edge = edge_from(@corners, i)
-    if @on_border[i] {
+    if @tracings[i] is :border {
       least = min(least, squared_distance_to_edge(p, edge.from, edge.to))
     }
   }

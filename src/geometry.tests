@@ -173,6 +173,10 @@ fn spots_of(tile: Tile) -> List<Point> {
   spots
 }
 
+fn expect_same_spots(outline: Outline, tile: Tile) {
+  expect_spots(outline.piece(tile), Set.of(spots_of(tile).filter(spot => outline.depth(spot) >= 0)))
+}
+
 test "an outline's pieces have its spots, and none for a retraced line" (
   one: SmallPairs,
   other: SmallPairs,
@@ -181,8 +185,12 @@ test "an outline's pieces have its spots, and none for a retraced line" (
 ) {
   pairs = one + [one[0]] + other + [other[0]]
   outline = Outline(small_points(pairs))
-  tile = Tile.around(Point { x, y }, 9)
-  expect_spots(outline.piece(tile), Set.of(spots_of(tile).filter(spot => outline.depth(spot) >= 0)))
+  expect_same_spots(outline, Tile.around(Point { x, y }, 9))
+}
+
+test "an outline's pieces have its spots where a border is also traced out and back" {
+  outline = polygon([(0, 0), (9, 5), (0, 0), (9, 5), (0, 9)])
+  expect_same_spots(outline, Tile.around(Point { x: 4, y: 4 }, 9))
 }
 
 test "a strip's pieces have its spots" (pairs: SmallPairs, x: Small, y: Small, buffer: Buffer) {

@@ -89,8 +89,9 @@ pub fn Piece.is_blank(self) -> Bool {
   @edges.is_empty() and not @has(@tile.low)
 }
 
-// The edges that reach the tile, without the retraced lines.
-fn Outline.border_in(self, tile: Tile) -> List<Edge> {
+// The edges that reach the tile, without the retraced lines. Unlike `border`, it keeps an edge that
+// runs against the border, since the turns would be miscounted without it.
+fn Outline.edges_in(self, tile: Tile) -> List<Edge> {
   claim is_steady(@turns(tile.low), result, tile)
   claim every spot: Point {
     if tile.has(spot) {
@@ -99,15 +100,17 @@ fn Outline.border_in(self, tile: Tile) -> List<Edge> {
     }
   }
 
-  nearby = edges_around(@corners).filter(edge => not edge.misses(tile))
-  counts = count_each(nearby)
-  edges = nearby.filter(edge => (counts.get(edge) else 0) != (counts.get(edge.back()) else 0))
-  proof filter_same(
-    nearby,
-    edge => (counts.get(edge) else 0) != (counts.get(edge.back()) else 0),
-    edge => not is_retraced(nearby, edge),
-  )
-  proof border_settles_tile(self, tile, nearby, edges)
+  spec ring = ring_edges(@corners)
+  proof ring_edges_leave_corners(@corners)
+  var edges = List<Edge>()
+  for i, tracing in @tracings {
+    invariant edges == ring[..i].filter(edge => counts_in(tile, ring, edge))
+
+    edge = edge_from(@corners, i)
+    if not edge.misses(tile) and tracing is not :retraced { edges.push(edge) }
+  }
+
+  proof border_settles_tile(self, tile, edges)
   edges
 }
 
@@ -117,7 +120,7 @@ pub fn Outline.piece(self, tile: Tile) -> Piece {
     if tile.has(spot) { result.covers(spot) == @has(spot) }
   }
 
-  Piece { tile, edges: @border_in(tile), fill: :turns(@winding(tile.low)) }
+  Piece { tile, edges: @edges_in(tile), fill: :turns(@winding(tile.low)) }
 }
 
 fn strip_piece(edges: [Edge], buffer: Length, tile: Tile) -> Piece {

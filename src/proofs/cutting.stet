@@ -113,19 +113,9 @@ proof fn missing_edges_add_nothing(edges: [Edge], tile: Tile) {
   }
 }
 
-spec fn is_retraced(edges: [Edge], edge: Edge) -> Bool {
-  edges.count_of(edge) == edges.count_of(edge.back())
-}
-
 proof fn sum_in_two_parts(edges: [Edge], is_first: fn(Edge) -> Bool, f: fn(Edge) -> Int) {
   claim edges.sum(f)
     == edges.filter(is_first).sum(f) + edges.filter(edge => not is_first(edge)).sum(f)
-}
-
-proof fn filter_keeps_counts(edges: [Edge], keeps: fn(Edge) -> Bool) {
-  claim every edge: Edge {
-    edges.filter(keeps).count_of(edge) == if keeps(edge) { edges.count_of(edge) } else { 0 }
-  }
 }
 
 proof fn retraced_edges_add_nothing(edges: [Edge], start: Point, end: Point) {
@@ -139,20 +129,24 @@ proof fn retraced_edges_add_nothing(edges: [Edge], start: Point, end: Point) {
   sum_in_two_parts(edges, edge => is_retraced(edges, edge), edge => drift(edge, start, end))
 }
 
-proof fn way_back_misses_too(edge: Edge, tile: Tile) {
-  claim edge.back().misses(tile) == edge.misses(tile)
-}
-
 proof fn crossings_are_few(p: Point, path: [Point], count: Int) {
   require count >= 1
   claim crossings(p, path, count).abs() < count
 }
 
-proof fn border_settles_tile(outline: Outline, tile: Tile, nearby: [Edge], kept: [Edge]) {
-  spec ring = ring_edges(outline.corners)
+spec fn counts_in(tile: Tile, ring: [Edge], edge: Edge) -> Bool {
+  not edge.misses(tile) and not is_retraced(ring, edge)
+}
 
-  require nearby == ring.filter(edge => not edge.misses(tile))
-  require kept == nearby.filter(edge => not is_retraced(nearby, edge))
+proof fn filter_twice(edges: [Edge], first: fn(Edge) -> Bool, second: fn(Edge) -> Bool) {
+  claim edges.filter(first).filter(second) == edges.filter(edge => second(edge) and first(edge))
+}
+
+proof fn border_settles_tile(outline: Outline, tile: Tile, kept: [Edge]) {
+  spec ring = ring_edges(outline.corners)
+  spec traced = ring.filter(edge => not is_retraced(ring, edge))
+
+  require kept == ring.filter(edge => counts_in(tile, ring, edge))
 
   claim every start: Point, end: Point {
     if tile.has(start) and tile.has(end) {
@@ -160,7 +154,7 @@ proof fn border_settles_tile(outline: Outline, tile: Tile, nearby: [Edge], kept:
     }
   } by {
     ring_drift(outline, start, end)
-    retraced_edges_add_nothing(nearby, start, end)
+    retraced_edges_add_nothing(ring, start, end)
   }
 
   claim every spot: Point { outline.turns(spot).abs() <= max_turns } by {
@@ -181,11 +175,7 @@ proof fn border_settles_tile(outline: Outline, tile: Tile, nearby: [Edge], kept:
     }
   }
 
-  missing_edges_add_nothing(ring, tile)
-  filter_keeps_counts(ring, edge => not edge.misses(tile))
-  prove every edge: Edge {
-    if not edge.misses(tile) { is_retraced(nearby, edge) == is_retraced(ring, edge) }
-  } by {
-    way_back_misses_too(edge, tile)
-  }
+  filter_twice(ring, edge => not is_retraced(ring, edge), edge => not edge.misses(tile))
+  prove kept == traced.filter(edge => not edge.misses(tile))
+  missing_edges_add_nothing(traced, tile)
 }
