@@ -5,18 +5,23 @@ part proofs/map_text
 import json { Json }
 import time { Date }
 import ./forest { Forest, Patch, Period, Permit, Stream }
-import ./geometry { Outline, Point, Strip }
+import ./geometry { Outline, Point, Strip, max_coordinate }
 import ./map_number { Number }
 import ./slips
 
 // A name ends a reply's one line, and has to fit in a datagram with it.
 type Name = Text where is_name(it), "must be 1 to 200 bytes of printable text on one line"
 
-type Axis = Number where -10_000_000 <= it.meters() <= 10_000_000, "must be -10000000 to 10000000"
-type Position = [Axis; 2]
-type Course = List<Position> where it.size >= 2
-type Buffer = Number where 0 <= it.meters() <= 10_000_000, "must be 0 to 10000000"
+type Coordinate = Number
+  where -max_coordinate <= it.centimeters() <= max_coordinate, "must be -10000000 to 10000000"
 
+type Position = [Coordinate; 2]
+type Course = List<Position> where it.size >= 2
+type Buffer = Number where 0 <= it.centimeters() <= max_coordinate, "must be 0 to 10000000"
+
+// An Outline can't be made of fewer points, so they're refused here and not in drawing.stet. They
+// enclose nothing, so the message is its one for `:ambiguous`. A `where` can't name a constant for
+// its message, and main.tests checks that the two copies agree.
 type Corners = List<Position>
   where it.size >= 3,
     "must go once around some ground without crossing itself, and the other way around any hole"
@@ -39,7 +44,7 @@ fn is_name(text: Str) -> Bool {
 }
 
 fn points(positions: [Position]) -> List<Point> {
-  positions.map(position => Point { x: position[0].meters().units, y: position[1].meters().units })
+  positions.map(position => Point { x: position[0].centimeters(), y: position[1].centimeters() })
 }
 
 fn PermitEntry.permit(self) -> Permit {
@@ -50,7 +55,7 @@ fn PermitEntry.permit(self) -> Permit {
 fn PatchEntry.patch(self) -> Patch { Patch { name: @name, outline: Outline(points(@outline)) } }
 
 fn StreamEntry.stream(self) -> Stream {
-  Stream { name: @name, strip: Strip { course: points(@course), buffer: @buffer.meters().units } }
+  Stream { name: @name, strip: Strip { course: points(@course), buffer: @buffer.centimeters() } }
 }
 
 fn MapFile.forest(self) -> Forest {
@@ -63,21 +68,24 @@ fn MapFile.forest(self) -> Forest {
   }
 }
 
-// An unknown field is refused, since skipping one such as "revoked" could change a verdict.
+// Fails if the text isn't in a map's form, or else if the map has a slip (slips.stet). An unknown
+// field is refused, since skipping one such as "revoked" could change a verdict.
 pub fn parse(source: [u8]) -> Forest {
   spec text = json.unmarked(source)
 
-  // Rule 6: it returns only what the text says. It also accepts any text that is a valid map.
+  // Rule 6: it returns only what the text says.
   claim if succeeds {
     any file: MapFile { json.means_strictly(text, file) and file.describes(result) }
   }
 
+  // It accepts any text that has a map's form, unless that map has a slip.
   claim every file: MapFile {
     if is_utf8(text) and json.means_strictly(text, file) and slips.has_none(file.forest()) {
       succeeds and file.describes(result)
     }
   }
 
+  // Rule 6 again: a map with a slip is refused.
   claim if succeeds { slips.has_none(result) }
   claim if succeeds { result.is_in_one_region() }
 

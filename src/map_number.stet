@@ -8,10 +8,10 @@ pub type Number = bare(Meters) | quoted(Quoted)
 
 pub Number is Json { tag = :untagged }
 
-pub fn Number.meters(self) -> Meters {
+pub fn Number.centimeters(self) -> Int {
   match self {
-    :bare(meters) => meters
-    :quoted(quoted) => quoted.meters
+    :bare(meters) => meters.units
+    :quoted(quoted) => quoted.meters.units
   }
 }
 

@@ -1,9 +1,17 @@
 // What a map file says, as terms for the claims on `parse`.
 part of map_file
 
+// It doesn't call `Number.centimeters`, so that a slip there can't change both.
+spec fn centimeters_in(number: Number) -> Int {
+  match number {
+    :bare(meters) => meters.units
+    :quoted(quoted) => quoted.meters.units
+  }
+}
+
 spec fn are_same_points(positions: [Position], points: [Point]) -> Bool {
   points.size == positions.size and every i, position in positions {
-    points[i].x == position[0].meters().units and points[i].y == position[1].meters().units
+    points[i].x == centimeters_in(position[0]) and points[i].y == centimeters_in(position[1])
   }
 }
 
@@ -20,7 +28,7 @@ spec fn PatchEntry.describes(self, patch: Patch) -> Bool {
 
 spec fn StreamEntry.describes(self, stream: Stream) -> Bool {
   stream.name == @name
-    and stream.strip.buffer == @buffer.meters().units
+    and stream.strip.buffer == centimeters_in(@buffer)
     and are_same_points(@course, stream.strip.course)
 }
 
