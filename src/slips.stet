@@ -3,7 +3,7 @@
 import system
 import ./drawing { Fault }
 import ./forest { Forest }
-import ./geometry { Point, max_coordinate }
+import ./geometry { Outline, Point, max_coordinate }
 
 // 2,000 km. A swapped or stray point is usually farther than this from the rest of the map.
 const max_spread = 2_000_000_00
@@ -31,6 +31,57 @@ pub TooSpreadOut is Shown {
   fn text(self) -> LogLine {
     advice: LogLine = "check the grid and the order of the coordinates"
     "the {@axis.name}s span over 2,000 km, from {@low} to {@high}, so {advice}"
+  }
+}
+
+// A feature of any kind, with its place in the map's file. A stream has no outline.
+data Entry { list: Str, index: Int, name: Str, points: [Point], outline: read Outline? }
+
+fn Entry.outlined(list: Str, index: Int, name: Str, outline: Outline) -> Entry {
+  Entry { list, index, name, points: outline.corners, outline }
+}
+
+fn Entry.place(self) -> Text { "{@list}[{@index}]" }
+
+fn entry_count(forest: Forest) -> Int {
+  forest.permits.size + forest.patches.size + forest.streams.size
+}
+
+// They're numbered through the permits, then the patches, and then the streams. A list of them all
+// would slow the loading of a map with many small features.
+fn entry_at(forest: Forest, number: Int) -> Entry {
+  require 0 <= number < entry_count(forest)
+
+  var index = number
+  if forest.permits.get(index) is some(permit) {
+    return Entry.outlined("permits", index, permit.name, permit.outline)
+  }
+
+  index -= forest.permits.size
+  if forest.patches.get(index) is some(patch) {
+    return Entry.outlined("patches", index, patch.name, patch.outline)
+  }
+
+  index -= forest.patches.size
+  stream = forest.streams[index]
+  Entry { list: "streams", index, name: stream.name, points: stream.strip.course, outline: none }
+}
+
+// Each feature is an entry.
+proof fn entries_are_features(forest: Forest) {
+  spec (permits, patches) = (forest.permits.size, forest.patches.size)
+  claim every i, permit in forest.permits {
+    entry_at(forest, i).points == permit.outline.corners
+      and entry_at(forest, i).outline == permit.outline
+  }
+
+  claim every i, patch in forest.patches {
+    entry_at(forest, permits + i).points == patch.outline.corners
+      and entry_at(forest, permits + i).outline == patch.outline
+  }
+
+  claim every i, stream in forest.streams {
+    entry_at(forest, permits + patches + i).points == stream.strip.course
   }
 }
 
@@ -73,32 +124,20 @@ fn bounds_of(forest: Forest) -> Bounds {
     if forest.lists(p) { result.has(p) }
   }
 
+  proof entries_are_features(forest)
   var bounds = Bounds {}
-  for permit in forest.permits { bounds.take_in(permit.outline.corners) }
-  for patch in forest.patches { bounds.take_in(patch.outline.corners) }
-  for stream in forest.streams { bounds.take_in(stream.strip.course) }
+  for i in 0..entry_count(forest) { bounds.take_in(entry_at(forest, i).points) }
 
   bounds
 }
 
 // Names a feature that has a point at this coordinate. It gives the place in the file as well,
 // since a name needn't be unique.
-fn feature_at(forest: Forest, axis: Axis, coordinate: Int) -> LogLine {
-  for i, permit in forest.permits {
-    if permit.outline.corners.any(p => axis.of(p) == coordinate) {
-      return "{permit.name} in permits[{i}]"
-    }
-  }
-
-  for i, patch in forest.patches {
-    if patch.outline.corners.any(p => axis.of(p) == coordinate) {
-      return "{patch.name} in patches[{i}]"
-    }
-  }
-
-  for i, stream in forest.streams {
-    if stream.strip.course.any(p => axis.of(p) == coordinate) {
-      return "{stream.name} in streams[{i}]"
+fn name_at(forest: Forest, axis: Axis, coordinate: Int) -> LogLine {
+  for i in 0..entry_count(forest) {
+    entry = entry_at(forest, i)
+    if entry.points.any(p => axis.of(p) == coordinate) {
+      return "{entry.name} in {system.unquoted_line(entry.place())}"
     }
   }
 
@@ -114,8 +153,8 @@ fn refuse_spread(forest: Forest) {
     if most - least > max_spread {
       fail TooSpreadOut {
         axis,
-        low: feature_at(forest, axis, least),
-        high: feature_at(forest, axis, most),
+        low: name_at(forest, axis, least),
+        high: name_at(forest, axis, most),
       }
     }
   }
@@ -129,14 +168,12 @@ spec fn has_sound_outlines(forest: Forest) -> Bool {
 fn refuse_bad_outlines(forest: Forest) {
   claim succeeds == has_sound_outlines(forest)
 
-  for i, permit in forest.permits {
-    fault = drawing.fault_in(permit.outline) else continue
-    fail BadOutline { place: "permits[{i}].outline", fault }
-  }
-
-  for i, patch in forest.patches {
-    fault = drawing.fault_in(patch.outline) else continue
-    fail BadOutline { place: "patches[{i}].outline", fault }
+  proof entries_are_features(forest)
+  for i in 0..entry_count(forest) {
+    entry = entry_at(forest, i)
+    outline = entry.outline else continue
+    fault = drawing.fault_in(outline) else continue
+    fail BadOutline { place: "{entry.place()}.outline", fault }
   }
 }
 
