@@ -5,10 +5,10 @@ part proofs/spots, proofs/views, proofs/assessment_rules
 import ./forest { Forest, Patch, Period, Permit, Stream }
 import ./geometry { Length, Point }
 import ./ground { Spot, View }
+import ./limits { max_assess_radius_cm }
+import ./proofs/promised
 import ./terms { Term, allows, are_in_order, survey }
 import ./verdict { Kind, Stump, Verdict, judge }
-
-pub const max_radius = ground.max_reach
 
 // A spot is allowed on every day of the period, barred on every day, or neither.
 pub type Standing = allowed | barred | mixed
@@ -22,7 +22,7 @@ pub data Feature { kind: Kind, name: Str }
 pub data Limit { spot: Spot, feature: Feature }
 
 // `settles` is the largest radius with a certain verdict, and a mixed position has none. There's a
-// `limit` if it's less than max_radius.
+// `limit` if it's less than max_assess_radius_cm.
 pub data Assessment {
   verdict: Verdict,
   runs: List<Run>,
@@ -114,15 +114,15 @@ fn feature_at(forest: Forest, spot: Spot, period: Period) -> Feature {
 }
 
 fn largest_radius_short_of(squared_distance: Int) -> Length {
-  require 0 < squared_distance <= max_radius * max_radius
-  claim result < max_radius
+  require 0 < squared_distance <= max_assess_radius_cm * max_assess_radius_cm
+  claim result < max_assess_radius_cm
   claim every radius: Length { (radius <= result) == (radius * radius < squared_distance) }
 
   (squared_distance - 1).isqrt()
 }
 
 pub fn assess(forest: Forest, stump: Stump) -> Assessment {
-  require stump.radius <= max_radius
+  require stump.radius <= max_assess_radius_cm
   claim result.verdict == right_verdict(forest, stump.center, stump.radius, stump.period)
   claim are_right_runs(forest, stump, result.runs)
   claim result.position == standing(forest, Spot.at(stump.center), stump.period)
@@ -133,14 +133,15 @@ pub fn assess(forest: Forest, stump: Stump) -> Assessment {
     is_largest_certain(forest, stump.center, most, stump.period)
   }
 
-  claim (result.limit is not none) == (result.settles is some(most) and most < 10_000)
+  claim (result.limit is not none)
+    == (result.settles is some(most) and most < promised.max_assess_radius_cm)
   claim if result.limit is some(limit) {
     is_nearest_to_differ(forest, limit.spot, stump.center, stump.period)
       and is_right_feature(forest, limit.spot, stump.period, limit.feature)
   }
 
   Stump { center, period, .. } = stump
-  terms = survey(forest, center, max_radius, period)
+  terms = survey(forest, center, max_assess_radius_cm, period)
   runs = runs_of(terms, stump)
   prove every term in terms {
     is_always(forest, center, stump.radius, term.period, verdict_of(term.view, stump))
@@ -157,7 +158,7 @@ pub fn assess(forest: Forest, stump: Stump) -> Assessment {
   proof views_give_spot(forest, center, period, terms)
   proof spot_settles_each_radius(forest, nearest_unlike(terms, center), center, period)
   spot = nearest_unlike(terms, center)
-    else return Assessment { verdict, runs, position, settles: max_radius }
+    else return Assessment { verdict, runs, position, settles: max_assess_radius_cm }
 
   proof standing_changes_at_an_edge(forest, spot, center, period)
   feature = feature_at(forest, spot, period)

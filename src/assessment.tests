@@ -46,7 +46,7 @@ test "no radius settles a mixed position" {
 test "a spot at the largest radius is a limit, and one past it isn't" {
   east = each(9_999, 10_000)
   forest = Forest { permits: [permit("a", 1, 9, east)] }
-  assessment = assess(forest, stump(max_radius))
+  assessment = assess(forest, stump(max_assess_radius_cm))
   expect assessment.settles == east
   expect (assessment.limit is none) == (east == 10_000)
   expect assessment.verdict == if east == 10_000 { Verdict.permitted } else { Verdict.uncertain }

@@ -2,6 +2,7 @@
 import time { Date }
 import ./forest { Forest, Patch, Permit }
 import ./geometry { Coordinate, Outline, Point }
+import ./limits
 import ./maps { map_of, permit_entry }
 import ./protocol
 import ./shapes { box, stream }
@@ -121,7 +122,7 @@ test "only ten runs are shown, and the rest of the reply covers the whole period
 }
 
 test "a circle that reaches past the limits of the grid isn't permitted" {
-  far = geometry.max_coordinate
+  far = limits.max_coordinate_cm
   corner = box(far - 400_00, far - 400_00, far, far)
   forest = Forest { permits: [permit("Corner", corner, "2026-01-01", "2026-12-31")] }
   (radius, verdict) = each(("5", "permitted"), ("5.01", "uncertain"))

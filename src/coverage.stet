@@ -200,11 +200,11 @@ fn Strip.largest_circle(self, center: Point, at_least: Length) -> Length {
   proved require @has_circle(center, at_least)
   claim every radius: Length { (radius <= result) == @has_circle(center, radius) }
 
-  var covered: Length = at_least, too_large: Int = max_coordinate + 1
+  var covered: Length = at_least, too_large: Int = max_length_cm + 1
   while covered + 1 < too_large {
     // The answer is always between these two.
     invariant @has_circle(center, covered)
-      and (too_large > max_coordinate or not @has_circle(center, too_large))
+      and (too_large > max_length_cm or not @has_circle(center, too_large))
 
     // The answer is usually `at_least`, so the steps start small and double.
     radius = covered + min(covered - at_least + 1, (too_large - covered) / 2)

@@ -4,7 +4,8 @@
 
 part regions
 
-import ./geometry { Edge, Outline, Point, leftward, max_coordinate }
+import ./geometry { Edge, Outline, Point, leftward }
+import ./limits { max_coordinate_cm }
 import ./rings
 
 pub type Fault = ambiguous | rings_in_turn | overlap
@@ -46,7 +47,7 @@ fn Drawing.new(outline: Outline) -> Drawing {
 }
 
 // Orders points from west to east and then from south to north, and so along any straight line.
-fn rank(p: Point) -> Int { p.x * (2 * max_coordinate + 1) + p.y }
+fn rank(p: Point) -> Int { p.x * (2 * max_coordinate_cm + 1) + p.y }
 
 fn is_rising(edge: Edge) -> Bool { rank(edge.from) < rank(edge.to) }
 

@@ -2,6 +2,7 @@
 
 import time { DayNumber }
 import ./geometry { Outline, Point, Strip }
+import ./proofs/promised
 
 // Both of its end days belong to a period.
 pub data Period { first: DayNumber, last: DayNumber } where first <= last
@@ -41,7 +42,7 @@ pub spec fn Forest.lists(self, p: Point) -> Bool {
 pub spec fn Forest.is_in_one_region(self) -> Bool {
   every one: Point, other: Point {
     if @lists(one) and @lists(other) {
-      one.x - other.x <= 2_000_000_00 and one.y - other.y <= 2_000_000_00
+      one.x - other.x <= promised.max_map_span_cm and one.y - other.y <= promised.max_map_span_cm
     }
   }
 }

@@ -5,18 +5,17 @@ part tile, coverage, pieces
 part proofs/borders, proofs/distances, proofs/circles, proofs/reversal, proofs/tiles
 part proofs/cutting, proofs/grid_limits
 
-// 10,000 km, which is as far as a UTM northing goes. It also keeps a squared distance in an Int.
-pub const max_coordinate = 1_000_000_000
+import ./limits { max_coordinate_cm, max_length_cm }
 
-pub type Coordinate = Int where -max_coordinate <= it <= max_coordinate
-pub type Length = Int where 0 <= it <= max_coordinate
+pub type Coordinate = Int where -max_coordinate_cm <= it <= max_coordinate_cm
+pub type Length = Int where 0 <= it <= max_length_cm
 
 // The square root of the largest Int, rounded up. No two points are this far apart.
-const max_distance = 3_037_000_500
+const max_distance_cm = 3_037_000_500
 
 // The distance from a point to a shape's edge: positive inside the shape, and negative outside. A
 // circle around that point is wholly inside if depth > radius, and outside if depth < -radius.
-pub type Depth = Int where -max_distance <= it <= max_distance
+pub type Depth = Int where -max_distance_cm <= it <= max_distance_cm
 
 // People give lengths in meters, and the `units` of these are centimeters.
 pub type Meters = Decimal(2)
@@ -247,7 +246,7 @@ fn squared_distance_to_path(p: Point, path: [Point]) -> Int {
 
 fn root_rounded_up(n: Int) -> Int {
   require n >= 0
-  claim 0 <= result <= max_distance
+  claim 0 <= result <= max_distance_cm
   claim n <= square(result) and (result == 0 or n > square(result - 1))
 
   root = n.isqrt()
@@ -275,8 +274,8 @@ fn Outline.winding(self, p: Point) -> Int {
 
 // The distance from p to the border, rounded up. A map's outline always has a border.
 fn Outline.distance(self, p: Point) -> Int {
-  claim 0 <= result <= max_distance
-  claim every distance in 0..max_distance { (result <= distance) == @is_near(p, distance) }
+  claim 0 <= result <= max_distance_cm
+  claim every distance in 0..max_distance_cm { (result <= distance) == @is_near(p, distance) }
 
   spec edges = ring_edges(@corners)
   proof ring_edges_leave_corners(@corners)
@@ -303,7 +302,7 @@ fn Outline.distance(self, p: Point) -> Int {
     if is_border(edges, edge) { edges.has(edge) }
   }
 
-  prove every distance in 0..max_distance { (root <= distance) == @is_near(p, distance) } by {
+  prove every distance in 0..max_distance_cm { (root <= distance) == @is_near(p, distance) } by {
     root_keeps_order(least, root, distance)
     edge_distances_are_exact(p, edges, distance)
   }
@@ -335,7 +334,7 @@ pub fn Strip.is_beyond(self, p: Point, distance: Length) -> Bool {
 pub fn Strip.depth(self, p: Point) -> Depth {
   // Inside, it's the radius of the largest circle that has no spot outside the strip.
   claim every radius: Length { (radius <= result) == @has_circle(p, radius) }
-  claim if @margin(p) < 0 { result == @margin(p) } else { 0 <= result <= max_coordinate }
+  claim if @margin(p) < 0 { result == @margin(p) } else { 0 <= result <= max_length_cm }
 
   margin = @margin(p)
   proof margin_is_covered(self, p)

@@ -32,7 +32,7 @@ test depth_in_bend {
 }
 
 test "a strip that covers the whole grid is as deep as the largest radius" {
-  far = max_coordinate
+  far = max_coordinate_cm
   strip = Strip { course: points([(-far, 0), (far, 0)]), buffer: far }
   expect strip.depth(Point { x: each(-far, far), y: 0 }) == far
   around = Strip {
@@ -44,7 +44,7 @@ test "a strip that covers the whole grid is as deep as the largest radius" {
 }
 
 test "a point that's a hair from an edge is still on its own side" {
-  far = max_coordinate
+  far = max_coordinate_cm
   outline = polygon([(-far, -far), (far, far - 1), (-far, far)])
   expect outline.depth(Point { x: 1 - far, y: 1 - far }) == 1
   expect outline.depth(Point { x: far - 1, y: far - 2 }) == -1
@@ -78,7 +78,7 @@ test "depths agree with plain versions" (pairs: SmallPairs, x: Small, y: Small) 
 
   angle = unpaired.sum(((a, b)) => plain_angle(p, a, b))
   distances = unpaired.map(((a, b)) => (plain_distance(p, a, b) - 1e-9).ceil())
-  to_outline = distances.min() else F64(max_distance)
+  to_outline = distances.min() else F64(max_distance_cm)
   expected = if angle.abs() > pi { to_outline } else { -to_outline }
   expect F64(Outline(corners).depth(p)) == expected
 }

@@ -4,25 +4,23 @@
 
 part proofs/nearness
 
-import ./geometry { Coordinate, Length, Piece, Point, Tile, max_coordinate }
+import ./geometry { Coordinate, Length, Piece, Point, Tile }
+import ./limits { max_assess_radius_cm, max_coordinate_cm }
 
-// 100 m. Nothing farther from a stump is looked at.
-pub const max_reach = 10_000
+type Ordinate = Int
+  where -max_coordinate_cm - max_assess_radius_cm <= it <= max_coordinate_cm + max_assess_radius_cm
 
-type Ordinate = Int where -max_coordinate - max_reach <= it <= max_coordinate + max_reach
-
-// Unlike a Point, it may be past the limits of the grid, where a circle can reach and no permit
-// can.
+// Unlike a Point, it may be off the grid (limits.stet), where a circle can reach and no permit can.
 pub data Spot { x: Ordinate, y: Ordinate }
 
 pub fn Spot.at(p: Point) -> Spot { Spot { x: p.x, y: p.y } }
 
 pub fn Spot.nearest_on_grid(self) -> Point {
-  limit = max_coordinate
+  limit = max_coordinate_cm
   Point { x: @x.clamp(-limit, limit), y: @y.clamp(-limit, limit) }
 }
 
-pub fn Spot.is_on_grid(self) -> Bool { max(@x.abs(), @y.abs()) <= max_coordinate }
+pub fn Spot.is_on_grid(self) -> Bool { max(@x.abs(), @y.abs()) <= max_coordinate_cm }
 
 pub fn Spot.squared_distance(self, center: Point) -> Int {
   (@x - center.x) * (@x - center.x) + (@y - center.y) * (@y - center.y)
@@ -169,7 +167,7 @@ fn nearest_off_grid(center: Point, reach: Length) -> Spot? {
   }
 
   Point { x, y } = center
-  past = max_coordinate + 1
+  past = max_coordinate_cm + 1
   var best: Spot? = none
   for spot in [
     Spot { x: -past, y },

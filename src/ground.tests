@@ -44,7 +44,7 @@ test "the search includes the edge of its reach" {
 }
 
 test "the ground past the limits of the grid is barred" {
-  far = max_coordinate
+  far = max_coordinate_cm
   (x, y) = each((-1, 0), (1, 0), (0, -1), (0, 1))
   center = Point { x: x * (far - 7), y: y * (far - 7) }
   expect view_from(center, [box(-far, -far, far, far)]).nearest_unlike

@@ -11,7 +11,9 @@ import net
 import serving
 import tasks
 import ./forest { Forest }
+import ./limits
 import ./map_file
+import ./proofs/promised
 import ./protocol
 
 data Options is cli.Cli {
@@ -35,13 +37,16 @@ claim before handle_datagram(_, forest, _) {
 data Datagram { sender: net.Peer, bytes: List<u8> }
 
 fn next_datagram(socket: net.Socket) -> tasks.Next<Datagram> {
-  claim before Udp.receive(_, into, max_bytes) { into.is_empty() and max_bytes == 512 }
+  claim before Udp.receive(_, into, max_bytes) {
+    into.is_empty() and max_bytes == promised.max_request_bytes
+  }
+
   claim if result is :ok(datagram) {
     last Udp.receive returned :ok(_, sender) and datagram.sender == sender
   }
 
   var bytes = List<u8>()
-  match Udp.receive(socket, edit bytes, protocol.max_request_size) {
+  match Udp.receive(socket, edit bytes, limits.max_request_bytes) {
     :ok(_, sender) => :ok(Datagram { sender, bytes })
     :refused | :timed_out => :not_yet
     :closed | :canceled | :malformed => :done

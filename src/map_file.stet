@@ -5,19 +5,20 @@ part proofs/map_text
 import json { Json }
 import time { Date }
 import ./forest { Forest, Patch, Period, Permit, Stream }
-import ./geometry { Outline, Point, Strip, max_coordinate }
+import ./geometry { Outline, Point, Strip }
+import ./limits { max_coordinate_cm, max_length_cm, max_name_bytes }
 import ./map_number { Number }
 import ./slips
 
-// A name ends a reply's one line, and has to fit in a datagram with it.
+// A name ends a reply's one line, so it mustn't break that line.
 type Name = Text where is_name(it), "must be 1 to 200 bytes of printable text on one line"
 
 type Coordinate = Number
-  where -max_coordinate <= it.centimeters() <= max_coordinate, "must be -10000000 to 10000000"
+  where -max_coordinate_cm <= it.centimeters() <= max_coordinate_cm, "must be -10000000 to 10000000"
 
 type Position = [Coordinate; 2]
 type Course = List<Position> where it.size >= 2
-type Buffer = Number where 0 <= it.centimeters() <= max_coordinate, "must be 0 to 10000000"
+type Buffer = Number where 0 <= it.centimeters() <= max_length_cm, "must be 0 to 10000000"
 
 // An Outline can't be made of fewer points, so they're refused here and not in drawing.stet. They
 // enclose nothing, so the message is its one for `:ambiguous`. A `where` can't name a constant for
@@ -40,7 +41,9 @@ data MapFile is Json {
 }
 
 fn is_name(text: Str) -> Bool {
-  not text.is_blank() and text.size <= 200 and not text.chars.any(c => c.is_unsafe_to_print())
+  not text.is_blank()
+    and text.size <= max_name_bytes
+    and not text.chars.any(c => c.is_unsafe_to_print())
 }
 
 fn points(positions: [Position]) -> List<Point> {

@@ -17,7 +17,7 @@ test "patches and streams are read exactly" {
 
 test "a map may lie at the limits of the coordinates" {
   entry = `{"name": "creek", "buffer": 10000000, "course": [[1e7, -1e7], [8e6, -8e6]]}`
-  far = geometry.max_coordinate
+  far = limits.max_coordinate_cm
   expect parse(map_of(streams: entry)).streams
     == [stream("creek", [(far, -far), (800_000_000, -800_000_000)], far)]
 }

@@ -6,15 +6,13 @@ import time { Date }
 import ./assessment { Assessment, Limit, Run }
 import ./forest { Forest, Period }
 import ./geometry { Coordinate, Length, Meters, Point }
+import ./limits { max_runs_shown, max_tag_bytes }
+import ./proofs/promised
 import ./verdict { Answer, Reading, Stump }
 
-pub const max_request_size = 512
-const max_tag_size = 64
-const max_runs_shown = 10
-
-table Command | max_radius: Length {
-  check       | geometry.max_coordinate
-  assess      | assessment.max_radius
+table Command | max_radius_cm: Length {
+  check       | limits.max_length_cm
+  assess      | limits.max_assess_radius_cm
 }
 
 type Refusal =
@@ -32,7 +30,7 @@ fn Refusal.message(self, command: Command) -> Text {
     :bad_fields => "send {command.name} TAG EASTING NORTHING RADIUS FIRST_DAY LAST_DAY"
     :bad_position => "coordinates must be -10000000 to 10000000 meters, with at most 2 decimals"
     :bad_radius =>
-      "the radius must be 0 to {command.max_radius / 100} meters, with at most 2 decimals"
+      "the radius must be 0 to {command.max_radius_cm / 100} meters, with at most 2 decimals"
     :bad_date => "a day must be a real date, as YYYY-MM-DD"
     :backward_period => "the last day is before the first"
     :off_map => "the position is over 100 km from everything on the map,"
@@ -51,7 +49,11 @@ fn parse_coordinate(word: [u8]) -> Coordinate? { Coordinate.of(try parse_centime
 fn parse_radius(word: [u8]) -> Length? { Length.of(try parse_centimeters(word)) }
 
 fn parse_tag(word: [u8]) -> Str? {
-  if word.size <= max_tag_size and word.all(byte => byte is '!'..='~') { word.utf8() } else { none }
+  if word.size <= max_tag_bytes and word.all(byte => byte is '!'..='~') {
+    word.utf8()
+  } else {
+    none
+  }
 }
 
 fn parse_stump(command: Command, words: [[u8]]) -> Stump fails Refusal {
@@ -63,7 +65,7 @@ fn parse_stump(command: Command, words: [[u8]]) -> Stump fails Refusal {
   x = parse_coordinate(easting) else fail :bad_position
   y = parse_coordinate(northing) else fail :bad_position
   radius = parse_radius(error_radius) else fail :bad_radius
-  if radius > command.max_radius { fail :bad_radius }
+  if radius > command.max_radius_cm { fail :bad_radius }
   first = Date.parse(first_day)?.day_number() else fail :bad_date
   last = Date.parse(last_day)?.day_number() else fail :bad_date
   if last < first { fail :backward_period }
@@ -135,7 +137,7 @@ pub fn reply_to(forest: Forest, datagram: [u8]) -> Text? {
     if asks(sent, :assess, stump) {
       result is some(reply)
         and reply.bytes
-          == if verdict.is_beyond(forest, stump.center, 10_000_000) {
+          == if verdict.is_beyond(forest, stump.center, promised.off_map_distance_cm) {
             error_text(:assess, sent[1], :off_map)
           } else {
             assessment_text(sent[1], assessment.assess(forest, stump))
@@ -166,7 +168,7 @@ pub fn reply_to(forest: Forest, datagram: [u8]) -> Text? {
 
   match command {
     :check => answer_line(tag, verdict.judge(forest, stump))
-    :assess if verdict.is_far_from_map(forest, stump.center) => refusal_line(command, tag, :off_map)
+    :assess if verdict.is_off_map(forest, stump.center) => refusal_line(command, tag, :off_map)
     :assess => assessment_line(tag, assessment.assess(forest, stump))
   }
 }

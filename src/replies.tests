@@ -132,7 +132,7 @@ fn line(verdict: Str, reason: Str, feature: Feature?) -> Text {
   "{start} feature={kind} side={side} distance={meters(depth.abs())} name={kind} {number}\n"
 }
 
-const hundred_km = 100_000_00
+const off_map_distance_cm = 100_000_00  // 100 km
 
 // Of all the features, whatever their dates. The sort is stable, so an area wins a tie.
 fn World.nearest_feature(self) -> Feature? {
@@ -141,7 +141,7 @@ fn World.nearest_feature(self) -> Feature? {
 
 // Rule 9: it goes by the position, whatever the radius.
 fn World.is_off_map(self) -> Bool {
-  @nearest_feature() is some(nearest) and -nearest.depth > hundred_km
+  @nearest_feature() is some(nearest) and -nearest.depth > off_map_distance_cm
 }
 
 fn World.expected_reply(self) -> Text {
@@ -471,7 +471,7 @@ fn Shape.moved(self, step: Spot) -> Shape {
 fn distant_world(seed: Int) -> World {
   var rng = random.new(seed), world = World { ..random_world(seed), origin: stump }
   (x, y) = [(1, 0), (0, 1), (-1, 0), (0, -1)][rng.below(4)]
-  length = hundred_km + rng.below(60)
+  length = off_map_distance_cm + rng.below(60)
   step = Spot { x: x * length, y: y * length }
   for edit permit in world.permits { permit.shape = permit.shape.moved(step) }
   for edit patch in world.patches { patch = patch.moved(step) }
@@ -500,7 +500,8 @@ test "about 100 km from the features, both replies are the model's" {
 
 test "a distant stump stays uncertain as its circle grows to reach the features" (seed: Int) {
   var world = distant_world(seed), was_uncertain = false
-  for radius in [0, 1, 5, 30, 100, hundred_km, hundred_km + 30, 2 * hundred_km] {
+  far = off_map_distance_cm
+  for radius in [0, 1, 5, 30, 100, far, far + 30, 2 * far] {
     world.radius = radius
     reply = world.reply("check")
     expect reply == world.expected_reply()

@@ -3,10 +3,8 @@
 import system
 import ./drawing { Fault }
 import ./forest { Forest }
-import ./geometry { Outline, Point, max_coordinate }
-
-// 2,000 km. A swapped or stray point is usually farther than this from the rest of the map.
-const max_spread = 2_000_000_00
+import ./geometry { Outline, Point }
+import ./limits { max_coordinate_cm, max_map_span_cm }
 
 // `place` is a path in the map's file, such as permits[3].outline.
 pub data BadOutline { place: Text, fault: Fault }
@@ -88,18 +86,18 @@ proof fn entries_are_features(forest: Forest) {
 // The smallest and the largest coordinates so far. Until there's a point, they're the wrong way
 // around.
 data Bounds {
-  low: Point = Point { x: max_coordinate, y: max_coordinate },
-  high: Point = Point { x: -max_coordinate, y: -max_coordinate },
+  low: Point = Point { x: max_coordinate_cm, y: max_coordinate_cm },
+  high: Point = Point { x: -max_coordinate_cm, y: -max_coordinate_cm },
 }
 
 spec fn Bounds.has(self, p: Point) -> Bool { @low.x <= p.x <= @high.x and @low.y <= p.y <= @high.y }
 
 // Each side is where it began, or at one of the forest's points.
 spec fn Bounds.is_tight(self, forest: Forest) -> Bool {
-  (@low.x == max_coordinate or any p: Point { forest.lists(p) and p.x == @low.x })
-    and (@low.y == max_coordinate or any p: Point { forest.lists(p) and p.y == @low.y })
-    and (@high.x == -max_coordinate or any p: Point { forest.lists(p) and p.x == @high.x })
-    and (@high.y == -max_coordinate or any p: Point { forest.lists(p) and p.y == @high.y })
+  (@low.x == max_coordinate_cm or any p: Point { forest.lists(p) and p.x == @low.x })
+    and (@low.y == max_coordinate_cm or any p: Point { forest.lists(p) and p.y == @low.y })
+    and (@high.x == -max_coordinate_cm or any p: Point { forest.lists(p) and p.x == @high.x })
+    and (@high.y == -max_coordinate_cm or any p: Point { forest.lists(p) and p.y == @high.y })
 }
 
 fn Bounds.take_in(edit self, points: [Point]) {
@@ -150,7 +148,7 @@ fn refuse_spread(forest: Forest) {
   bounds = bounds_of(forest)
   for axis in [Axis.easting, :northing] {
     (least, most) = (axis.of(bounds.low), axis.of(bounds.high))
-    if most - least > max_spread {
+    if most - least > max_map_span_cm {
       fail TooSpreadOut {
         axis,
         low: name_at(forest, axis, least),

@@ -17,7 +17,7 @@ pub fn Tile.around(center: Point, radius: Length) -> Tile {
     if is_within(spot, center, radius) { result.has(spot) }
   }
 
-  limit = max_coordinate
+  limit = max_coordinate_cm
   Tile {
     low: Point { x: max(center.x - radius, -limit), y: max(center.y - radius, -limit) },
     high: Point { x: min(center.x + radius, limit), y: min(center.y + radius, limit) },

@@ -5,9 +5,8 @@ part proofs/choice, proofs/rules
 
 import ./forest { Forest, Period, all_time }
 import ./geometry { Depth, Length, Point }
-
-// 100 km. The map says nothing about a position that's farther than this from all its features.
-const map_reach = 10_000_000
+import ./limits { off_map_distance_cm }
+import ./proofs/promised
 
 // The tree stood within `radius` of `center`, and was cut on some day of `period`.
 pub data Stump { center: Point, radius: Length, period: Period }
@@ -174,15 +173,19 @@ fn decide_by_permits(permits: [PermitReading], radius: Length, period: Period) -
   }
 }
 
-// Names the nearest feature, if even that is beyond the map's reach. It takes no radius, or else a
-// larger one could turn this doubt into an accusation (rule 4 in NOTES.md).
+// Names the nearest feature, if the position is off the map. It takes no radius, or else a larger
+// one could turn this doubt into an accusation (rule 4 in NOTES.md).
 fn off_map_answer(permits: [PermitReading], nearest_area: Reading?) -> Answer? {
   nearest = match best_permit(permits, all_time)?.reading {
     some(permit) if not (nearest_area is some(area) and area.depth >= permit.depth) => permit
     else => try nearest_area
   }
 
-  if nearest.misses(map_reach) { Answer { reason: :off_map, feature: nearest } } else { none }
+  if nearest.misses(off_map_distance_cm) {
+    Answer { reason: :off_map, feature: nearest }
+  } else {
+    none
+  }
 }
 
 fn decide(permits: [PermitReading], areas: [Reading], radius: Length, period: Period) -> Answer {
@@ -300,7 +303,7 @@ pub spec fn is_true_reading(forest: Forest, center: Point, reading: Reading) -> 
 }
 
 pub fn judge(forest: Forest, stump: Stump) -> Answer {
-  spec is_far = is_beyond(forest, stump.center, 10_000_000)
+  spec is_far = is_beyond(forest, stump.center, promised.off_map_distance_cm)
   claim (result.reason.verdict is :permitted) == is_clear(forest, stump)
   claim (result.reason.verdict is :prohibited) == (is_barred(forest, stump) and not is_far)
   claim (result.reason is :off_map) == (is_barred(forest, stump) and is_far)
@@ -321,13 +324,13 @@ pub fn judge(forest: Forest, stump: Stump) -> Answer {
   decide(measure_permits(forest, stump.center), areas, stump.radius, stump.period)
 }
 
-// Unlike `judge`, it stops at the first feature that's within reach.
-pub fn is_far_from_map(forest: Forest, center: Point) -> Bool {
-  claim result == is_beyond(forest, center, 10_000_000)
+// Unlike `judge`, it stops at the first feature that's near enough.
+pub fn is_off_map(forest: Forest, center: Point) -> Bool {
+  claim result == is_beyond(forest, center, promised.off_map_distance_cm)
 
   Forest { permits, patches, streams } = forest
   not (permits.is_empty() and patches.is_empty() and streams.is_empty())
-    and permits.all(permit => permit.outline.depth(center) < -map_reach)
-    and patches.all(patch => patch.outline.depth(center) < -map_reach)
-    and streams.all(stream => stream.strip.is_beyond(center, map_reach))
+    and permits.all(permit => permit.outline.depth(center) < -off_map_distance_cm)
+    and patches.all(patch => patch.outline.depth(center) < -off_map_distance_cm)
+    and streams.all(stream => stream.strip.is_beyond(center, off_map_distance_cm))
 }

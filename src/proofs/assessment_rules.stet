@@ -4,7 +4,7 @@ part of assessment
 // Rules 1, 2 and 3: a certain verdict is true wherever in the circle the tree stood, and whenever
 // in the period it was cut.
 pub proof fn certain_assessments_are_true(forest: Forest, stump: Stump, spot: Spot, day: Int) {
-  require stump.radius <= max_radius
+  require stump.radius <= promised.max_assess_radius_cm
   require is_in_circle(spot, stump.center, stump.radius), stump.period.has(day)
   claim if assess(forest, stump).verdict is :permitted { allows(forest, spot, day) }
   claim if assess(forest, stump).verdict is :prohibited { not allows(forest, spot, day) }
@@ -23,7 +23,7 @@ spec fn could_have_been(forest: Forest, stump: Stump, is_allowed: Bool) -> Bool 
 
 // Rule 7.
 pub proof fn doubt_is_real(forest: Forest, stump: Stump) {
-  require stump.radius <= max_radius
+  require stump.radius <= promised.max_assess_radius_cm
   claim if assess(forest, stump).verdict is :uncertain {
     could_have_been(forest, stump, true) and could_have_been(forest, stump, false)
   }
@@ -55,7 +55,7 @@ proof fn runs_begin_alike(forest: Forest, stump: Stump, one: [Run], other: [Run]
 
 // The rest of rule 7. However the features are cut up, only the one that's named can change.
 pub proof fn only_the_spots_matter(one: Forest, other: Forest, stump: Stump) {
-  require stump.radius <= max_radius, allow_the_same(one, other)
+  require stump.radius <= promised.max_assess_radius_cm, allow_the_same(one, other)
   claim assess(other, stump).verdict == assess(one, stump).verdict
   claim assess(other, stump).runs == assess(one, stump).runs
   claim assess(other, stump).position == assess(one, stump).position
@@ -94,7 +94,7 @@ proof fn same_spots_look_the_same(one: Forest, other: Forest, center: Point, per
 
 // Rule 4. Nor does a larger radius turn one certain verdict into the other.
 pub proof fn larger_radius_adds_only_doubt(forest: Forest, stump: Stump, radius: Length) {
-  require stump.radius <= radius <= max_radius
+  require stump.radius <= radius <= promised.max_assess_radius_cm
   claim assess(forest, Stump { ..stump, radius }).verdict is :uncertain
     or assess(forest, Stump { ..stump, radius }).verdict == assess(forest, stump).verdict
 
@@ -109,7 +109,7 @@ pub proof fn larger_radius_adds_only_doubt(forest: Forest, stump: Stump, radius:
 
 // Rule 5, for any choice of the outlines and courses, and for every part of the answer.
 pub proof fn reversal_changes_nothing(one: Forest, other: Forest, stump: Stump) {
-  require stump.radius <= max_radius, verdict.is_reversal(one, other)
+  require stump.radius <= promised.max_assess_radius_cm, verdict.is_reversal(one, other)
   claim assess(other, stump) == assess(one, stump)
 
   prove every spot: Spot, day: Int { allows(one, spot, day) == allows(other, spot, day) } by {
@@ -157,7 +157,7 @@ proof fn certain_check_is_true(forest: Forest, stump: Stump, spot: Spot, day: In
 
 // Rule 8.
 pub proof fn assess_agrees_with_check(forest: Forest, stump: Stump) {
-  require stump.radius <= max_radius
+  require stump.radius <= promised.max_assess_radius_cm
   claim judge(forest, stump).reason.verdict is :uncertain
     or judge(forest, stump).reason.verdict == assess(forest, stump).verdict
 
@@ -178,7 +178,7 @@ pub proof fn assess_agrees_with_check(forest: Forest, stump: Stump) {
 
 // Rule 9. `protocol.reply_to` claims that it refuses to assess a stump that's this far out.
 pub proof fn refusal_agrees_with_check(forest: Forest, stump: Stump) {
-  require stump.radius <= max_radius
-  claim verdict.is_beyond(forest, stump.center, 10_000_000)
+  require stump.radius <= promised.max_assess_radius_cm
+  claim verdict.is_beyond(forest, stump.center, promised.off_map_distance_cm)
     == (judge(forest, stump).reason is :off_map)
 }

@@ -20,8 +20,8 @@ spec fn reason_by_permits(permits: [PermitReading], radius: Int, period: Period)
 
 spec fn is_over_100_km_from_all(permits: [PermitReading], areas: [Reading]) -> Bool {
   permits.size + areas.size > 0
-    and (every permit in permits { permit.reading.depth < -10_000_000 })
-    and (every area in areas { area.depth < -10_000_000 })
+    and (every permit in permits { permit.reading.depth < -promised.off_map_distance_cm })
+    and (every area in areas { area.depth < -promised.off_map_distance_cm })
 }
 
 spec fn right_reason(

@@ -122,7 +122,7 @@ proof fn path_distance_is_exact(p: Point, path: List<Point>, distance: Int) {
 }
 
 proof fn root_keeps_order(n: Int, root: Int, distance: Int) {
-  require root >= 0, 0 <= distance < max_distance
+  require root >= 0, 0 <= distance < max_distance_cm
   require n <= square(root) and (root == 0 or n > square(root - 1))
   claim (root <= distance) == (n <= square(distance))
   claim square(distance) < Int.max_value()
@@ -140,7 +140,7 @@ proof fn edge_distances_are_exact(p: Point, edges: [Edge], distance: Int) {
 
 // An outline's depth is the true distance to its border, rounded up to a whole centimeter.
 pub proof fn outline_depth_is_exact(outline: Outline, p: Point, distance: Int) {
-  require 0 <= distance < max_distance
+  require 0 <= distance < max_distance_cm
   claim (-distance <= outline.depth(p) <= distance) == outline.is_near(p, distance)
 }
 

@@ -2,15 +2,15 @@
 // so what an edge adds to the turns depends only on its ends, and around the outline that cancels.
 part of geometry
 
-pub spec fn is_on_limit(p: Point) -> Bool { max(p.x.abs(), p.y.abs()) == max_coordinate }
+pub spec fn is_on_limit(p: Point) -> Bool { max(p.x.abs(), p.y.abs()) == max_coordinate_cm }
 
 // An edge's crossing is this of its end, less this of its start.
 spec fn level(corner: Point, p: Point) -> Int {
-  if p.x == -max_coordinate {
+  if p.x == -max_coordinate_cm {
     return if corner.y > p.y { 1 } else { 0 }
   }
 
-  if p.y == -max_coordinate and corner.y == p.y and corner.x > p.x { -1 } else { 0 }
+  if p.y == -max_coordinate_cm and corner.y == p.y and corner.x > p.x { -1 } else { 0 }
 }
 
 spec fn surplus(edge: Edge, p: Point) -> Int {

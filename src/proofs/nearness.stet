@@ -21,7 +21,7 @@ proof fn probe_has_no_rival(tile: Tile, center: Point) {
 }
 
 proof fn straight_out_is_nearest(center: Point, spot: Spot) {
-  spec past = max_coordinate + 1
+  spec past = max_coordinate_cm + 1
   spec exit = if spot.x.abs() >= past {
     Spot { x: spot.x.clamp(-past, past), y: center.y }
   } else {

@@ -145,9 +145,9 @@ pub proof fn reversal_changes_nothing(one: Forest, other: Forest, stump: Stump) 
 
 // Rule 9. The reason can be another only if the circle comes within 100 km of a feature.
 pub proof fn nobody_is_accused_off_the_map(forest: Forest, stump: Stump) {
-  require is_beyond(forest, stump.center, 10_000_000)
+  require is_beyond(forest, stump.center, promised.off_map_distance_cm)
   claim judge(forest, stump).reason.verdict is :uncertain
-  claim if is_beyond(forest, stump.center, 10_000_000 + stump.radius) {
+  claim if is_beyond(forest, stump.center, promised.off_map_distance_cm + stump.radius) {
     judge(forest, stump).reason is :off_map
   }
 }
@@ -160,8 +160,9 @@ spec fn is_mapped(forest: Forest, spot: Point) -> Bool {
 
 // The other half of rule 9: off_map never lets off a stump with mapped ground within 100 km.
 pub proof fn mapped_ground_gets_a_verdict(forest: Forest, stump: Stump, spot: Point) {
-  require geometry.is_within(spot, stump.center, 10_000_000), is_mapped(forest, spot)
+  require geometry.is_within(spot, stump.center, promised.off_map_distance_cm),
+    is_mapped(forest, spot)
   claim judge(forest, stump).reason is not :off_map
 
-  depths_settle_circle(forest, stump.center, 10_000_000, spot)
+  depths_settle_circle(forest, stump.center, promised.off_map_distance_cm, spot)
 }

@@ -52,7 +52,7 @@ spec fn right_verdict(forest: Forest, center: Point, radius: Int, period: Period
 }
 
 spec fn is_largest_certain(forest: Forest, center: Point, most: Int, period: Period) -> Bool {
-  most <= 10_000 and every radius in 0..=10_000 {
+  most <= promised.max_assess_radius_cm and every radius in 0..=promised.max_assess_radius_cm {
     (radius <= most) == (right_verdict(forest, center, radius, period) is not :uncertain)
   }
 }

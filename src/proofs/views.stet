@@ -3,7 +3,7 @@ part of assessment
 
 spec fn is_survey(terms: [Term], forest: Forest, center: Point, period: Period) -> Bool {
   are_in_order(terms, period.first, period.last + 1)
-    and every term in terms { term.is_right(forest, center, max_radius) }
+    and every term in terms { term.is_right(forest, center, max_assess_radius_cm) }
 }
 
 spec fn is_made_of(run: Run, terms: [Term], stump: Stump) -> Bool {
@@ -15,7 +15,8 @@ spec fn is_made_of(run: Run, terms: [Term], stump: Stump) -> Bool {
 }
 
 proof fn view_gives_verdict(forest: Forest, stump: Stump, term: Term) {
-  require stump.radius <= max_radius, term.is_right(forest, stump.center, max_radius)
+  require stump.radius <= max_assess_radius_cm,
+    term.is_right(forest, stump.center, max_assess_radius_cm)
   claim is_always(forest, stump.center, stump.radius, term.period, verdict_of(term.view, stump))
 
   prove is_in_circle(Spot.at(stump.center), stump.center, stump.radius)
@@ -44,10 +45,12 @@ proof fn views_give_position(forest: Forest, center: Point, period: Period, term
 
 spec fn is_right_spot(forest: Forest, found: Spot?, center: Point, period: Period) -> Bool {
   match found {
-    some(spot) =>
-      is_in_circle(spot, center, max_radius) and is_nearest_to_differ(forest, spot, center, period)
+    some(spot) => is_in_circle(spot, center, max_assess_radius_cm)
+      and is_nearest_to_differ(forest, spot, center, period)
     none => every spot: Spot {
-      if is_in_circle(spot, center, max_radius) { not differs(forest, spot, center, period) }
+      if is_in_circle(spot, center, max_assess_radius_cm) {
+        not differs(forest, spot, center, period)
+      }
     }
   }
 }
@@ -61,7 +64,7 @@ proof fn views_give_spot(forest: Forest, center: Point, period: Period, terms: L
 
   // A nearer spot is like the center on every day.
   prove every other: Spot {
-    if other.is_within(center, max_radius) and other.is_nearer(center, found) {
+    if other.is_within(center, max_assess_radius_cm) and other.is_nearer(center, found) {
       not differs(forest, other, center, period)
     }
   } by {
@@ -75,7 +78,11 @@ proof fn views_give_spot(forest: Forest, center: Point, period: Period, terms: L
   prove every term in terms {
     if term.view.nearest_unlike is some(spot) { differs(forest, spot, center, period) }
   } by {
-    prove term.view.is_right(center, max_radius, other => allows(forest, other, term.period.first))
+    prove term.view.is_right(
+      center,
+      max_assess_radius_cm,
+      other => allows(forest, other, term.period.first),
+    )
   }
 }
 
@@ -103,7 +110,7 @@ proof fn doubt_needs_a_spot_that_differs(
 proof fn spot_settles_each_radius(forest: Forest, found: Spot?, center: Point, period: Period) {
   require is_right_spot(forest, found, center, period)
   require standing(forest, Spot.at(center), period) is not :mixed
-  claim every radius in 0..=max_radius {
+  claim every radius in 0..=max_assess_radius_cm {
     (right_verdict(forest, center, radius, period) is :uncertain)
       == (found is some(spot) and is_in_circle(spot, center, radius))
   } by {

@@ -1,5 +1,5 @@
-// README.md's protocol, as terms for the claims on `reply_to`. Its limits and its layout are
-// written out again here, so that a slip in the code's can't change both.
+// README.md's protocol, as terms for the claims on `reply_to`. Its layout is written out again
+// here, and its limits in promised.stet, so that a slip in the code's can't change both.
 part of protocol
 
 // std proves that `read` rounds nothing.
@@ -8,7 +8,7 @@ spec fn centimeters_in(word: [u8]) -> Int? { (try Meters.read(try word.utf8())).
 spec fn day_in(word: [u8]) -> Int? { time.epoch_day(try time.parsed_date(word)) }
 
 spec fn is_tag(word: [u8]) -> Bool {
-  1 <= word.size <= 64 and every byte in word { 33 <= byte <= 126 }
+  1 <= word.size <= promised.max_tag_bytes and every byte in word { 33 <= byte <= 126 }
 }
 
 spec fn command_in(words: [[u8]]) -> Command? {
@@ -18,8 +18,8 @@ spec fn command_in(words: [[u8]]) -> Command? {
 
 spec fn largest_radius(command: Command) -> Int {
   match command {
-    :check => 1_000_000_000
-    :assess => 10_000
+    :check => promised.max_check_radius_cm
+    :assess => promised.max_assess_radius_cm
   }
 }
 
@@ -46,7 +46,9 @@ spec fn is_length(word: [u8], least: Int, most: Int) -> Bool {
   centimeters_in(word) is some(length) and least <= length <= most
 }
 
-spec fn is_coordinate(word: [u8]) -> Bool { is_length(word, -1_000_000_000, 1_000_000_000) }
+spec fn is_coordinate(word: [u8]) -> Bool {
+  is_length(word, -promised.max_coordinate_cm, promised.max_coordinate_cm)
+}
 
 // The first thing that's wrong with the words after the tag.
 spec fn fault_in(command: Command, fields: [[u8]]) -> Refusal? {
@@ -95,8 +97,8 @@ spec fn run_text(run: Run) -> [u8] {
 }
 
 spec fn runs_text(runs: [Run]) -> [u8] {
-  if runs.size <= 10 { return runs.map(run_text).join(",") }
-  runs[..10].map(run_text).join(",") + ",more"
+  if runs.size <= promised.max_runs_shown { return runs.map(run_text).join(",") }
+  runs[..promised.max_runs_shown].map(run_text).join(",") + ",more"
 }
 
 spec fn settles_text(settles: Length?) -> [u8] {
