@@ -123,7 +123,7 @@ fn Drawing.has_overlap(self, outline: Outline, cut: Set<Edge>) -> Bool {
   // Direction doesn't matter here, so every edge and piece is taken as rising.
   var taken = Set.of(outline.border().map(made_rising))
   for edge in Set.of(cut.map(made_rising)) {
-    if not taken.has(edge) { continue }
+    if not taken.has(edge) { continue }  // It's traced out and back, so it may run along another.
     for piece in @pieces_of(edge) {
       if not taken.add(piece) { return true }
     }
