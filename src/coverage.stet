@@ -176,7 +176,6 @@ fn Tile.is_covered(
   if squared_length(center, @farthest_from(center)) <= known * known { return true }
 
   :nearby(nearby) = @sift(edges, buffer) else return true
-  prove @has(probe) and is_within(probe, center, radius)
   if not nearby.any(edge => edge.is_near(probe, buffer)) { return false }
   if @span() <= span_for_rows(nearby.size, buffer) {
     return @is_covered_by_rows(center, radius, nearby, buffer)

@@ -298,9 +298,6 @@ fn Outline.distance(self, p: Point) -> Int {
   }
 
   root = root_rounded_up(least)
-  prove every edge: Edge {
-    if is_border(edges, edge) { edges.has(edge) }
-  }
 
   prove every distance in 0..max_distance_cm { (root <= distance) == @is_near(p, distance) } by {
     root_keeps_order(least, root, distance)

@@ -104,6 +104,7 @@ fn Outline.edges_in(self, tile: Tile) -> List<Edge> {
   proof ring_edges_leave_corners(@corners)
   var edges = List<Edge>()
   for i, tracing in @tracings {
+    // The edges kept so far are just those that reach the tile and aren't retraced.
     invariant edges == ring[..i].filter(edge => counts_in(tile, ring, edge))
 
     edge = edge_from(@corners, i)

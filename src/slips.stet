@@ -65,24 +65,6 @@ fn entry_at(forest: Forest, number: Int) -> Entry {
   Entry { list: "streams", index, name: stream.name, points: stream.strip.course, outline: none }
 }
 
-// Each feature is an entry.
-proof fn entries_are_features(forest: Forest) {
-  spec (permits, patches) = (forest.permits.size, forest.patches.size)
-  claim every i, permit in forest.permits {
-    entry_at(forest, i).points == permit.outline.corners
-      and entry_at(forest, i).outline == permit.outline
-  }
-
-  claim every i, patch in forest.patches {
-    entry_at(forest, permits + i).points == patch.outline.corners
-      and entry_at(forest, permits + i).outline == patch.outline
-  }
-
-  claim every i, stream in forest.streams {
-    entry_at(forest, permits + patches + i).points == stream.strip.course
-  }
-}
-
 // The smallest and the largest coordinates so far. Until there's a point, they're the wrong way
 // around.
 data Bounds {
@@ -122,7 +104,6 @@ fn bounds_of(forest: Forest) -> Bounds {
     if forest.lists(p) { result.has(p) }
   }
 
-  proof entries_are_features(forest)
   var bounds = Bounds {}
   for i in 0..entry_count(forest) { bounds.take_in(entry_at(forest, i).points) }
 
@@ -166,7 +147,6 @@ spec fn has_sound_outlines(forest: Forest) -> Bool {
 fn refuse_bad_outlines(forest: Forest) {
   claim succeeds == has_sound_outlines(forest)
 
-  proof entries_are_features(forest)
   for i in 0..entry_count(forest) {
     entry = entry_at(forest, i)
     outline = entry.outline else continue
